@@ -17,7 +17,7 @@ pub table Damage | message: Str {
 }
 
 pub fn seal(body: [u8]) -> List<u8> {
-  claim is_sealed(result) and result[body_at..] == body
+  claim is_sealed(result) and body_of(result) == body
 
   var file = copy magic
   file.put_be64(u64(body.size))
@@ -28,7 +28,7 @@ pub fn seal(body: [u8]) -> List<u8> {
 
 pub fn unseal(file: [u8]) -> [u8] fails Damage {
   claim succeeds == is_sealed(file)
-  claim if succeeds { result == file[body_at..] }
+  claim if succeeds { result == body_of(file) }
 
   if not file.starts_with(magic) { fail Damage.not_a_record }
   if file.size < body_at { fail Damage.wrong_size }
@@ -44,6 +44,8 @@ pub spec fn is_sealed(file: [u8]) -> Bool {
     and big_endian(file[size_at..checksum_at]) == file.size - body_at
     and big_endian(file[checksum_at..body_at]) == crc.crc32_of(0, file[body_at..])
 }
+
+pub spec fn body_of(file: [u8]) -> [u8] { file[min(body_at, file.size)..] }
 
 // A file that has lost its end, or gained bytes there, is refused.
 pub proof fn wrong_length_is_noticed(short: [u8], long: [u8]) {
