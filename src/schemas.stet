@@ -1,0 +1,86 @@
+// A schema is a version number and the fields that this version knows.
+//
+//     version 2
+//     1 client text
+//     2 waist  length cm      # a comment
+//     3 sleeve adjustment cm
+import ./kinds { Kind }
+import ./record { Tag, Version }
+import ./values { Unit }
+
+pub data Field { tag: Tag, kind: Kind }
+
+// `fields` is in the order that they were declared.
+pub type Schema {
+  pub readonly version: Version,
+  pub readonly fields: Map<Text, Field>,
+  pub readonly names: Map<Tag, Text>,
+}
+  // Each map is the other's inverse, so no two fields share a tag.
+  claim every name, field in @fields { @names.get(field.tag) == name }
+  claim every tag, name in @names { @fields.get(name)?.tag == tag }
+
+pub table Mistake | message: Str {
+  no_version      | "a schema begins with `version N`, where N is from 0 to 4294967295"
+  not_a_field     | "expected a field, such as `2 waist length cm`"
+  bad_tag         | "a tag is a number from 0 to 4294967295"
+  bad_name        | "a name can't begin with - or contain = or a control character"
+  bad_kind        | "a kind is `text`, `length UNIT` or `adjustment UNIT`"
+  bad_unit        | "a unit is mm, cm or in"
+  repeated_tag    | "another field has this tag"
+  repeated_name   | "another field has this name"
+}
+
+pub data BadSchema { line_number: Int, mistake: Mistake }
+
+pub fn parse(text: Str) -> Schema fails BadSchema {
+  var found: Schema? = none
+  for index, line in text.lines() {
+    words = line.cut('#').0.words().list()
+    if words.is_empty() { continue }
+    {
+      if edit found is some(schema) { schema.declare(words) } else { found = parse_heading(words) }
+    } catch mistake {
+      fail BadSchema { line_number: index + 1, mistake }
+    }
+  }
+
+  found else fail BadSchema { line_number: 1, mistake: :no_version }
+}
+
+fn parse_heading(words: [Str]) -> Schema fails Mistake {
+  ["version", digits] = words else fail Mistake.no_version
+  version = parse_u32(digits) else fail Mistake.no_version
+  Schema { version, fields: Map(), names: Map() }
+}
+
+fn Schema.declare(edit self, words: [Str]) fails Mistake {
+  [digits, name, _, ..] = words else fail Mistake.not_a_field
+  tag = parse_u32(digits) else fail Mistake.bad_tag
+  if not is_name(name) { fail Mistake.bad_name }
+  kind = parse_kind(words[2..])
+  if @names.has(tag) { fail Mistake.repeated_tag }
+  if @fields.has(name) { fail Mistake.repeated_name }
+  @fields[name] = Field { tag, kind }
+  @names[tag] = name
+}
+
+// A name has to work as NAME=VALUE on a command line.
+fn is_name(word: Str) -> Bool {
+  not word.starts_with("-") and not word.chars.any(char => char == '=' or char.is_unsafe_to_print())
+}
+
+fn parse_kind(words: [Str]) -> Kind fails Mistake {
+  match words {
+    ["text"] => :text
+    ["length", unit] => :length(parse_unit(unit))
+    ["adjustment", unit] => :adjustment(parse_unit(unit))
+    else => fail Mistake.bad_kind
+  }
+}
+
+fn parse_unit(word: Str) -> Unit fails Mistake {
+  Unit.all.first_where(unit => unit.symbol == word) else fail Mistake.bad_unit
+}
+
+fn parse_u32(digits: Str) -> u32? { u32.of(try digits.to_u64()) }

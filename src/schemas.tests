@@ -1,0 +1,42 @@
+test "fields keep their order, and comments and blank lines are skipped" {
+  schema = parse("\u{feff}# Suits\r\nversion 2\r\n\r\n9 ärmel\tadjustment in # cuff\n1 client text")
+  expect schema.version == 2
+  expect schema.fields.keys() == ["ärmel", "client"]
+  expect schema.fields.get("ärmel") == Field { tag: 9, kind: :adjustment(:inches) }
+  expect schema.fields.get("client") == Field { tag: 1, kind: :text }
+}
+
+test "a schema may have no fields, and the largest version and tag" {
+  expect parse("version 0").fields.is_empty()
+  expect parse("version 4294967295\n4294967295 hip length mm").fields.get("hip")
+    == Field { tag: 4294967295, kind: :length(:millimeters) }
+}
+
+test "the version comes first" {
+  text = each("", "1 client text", "version", "version -1", "version 4294967296", "version 1 2")
+  expect parse(text) fails BadSchema { line_number: 1, mistake: :no_version }
+}
+
+fn mistake_in(line: Str) -> Mistake? {
+  _ = parse("version 1\n1 client text\n{line}") catch bad {
+    expect bad.line_number == 3
+    return bad.mistake
+  }
+
+  none
+}
+
+test "each mistake is reported with its line" {
+  expect mistake_in("2 waist length cm") is none
+  expect mistake_in("version 2") == :not_a_field
+  expect mistake_in("two waist text") == :bad_tag
+  expect mistake_in("4294967296 waist text") == :bad_tag
+  expect mistake_in("2 -waist text") == :bad_name
+  expect mistake_in("2 a=b text") == :bad_name
+  expect mistake_in("2 a\u{1b}b text") == :bad_name
+  expect mistake_in("2 waist length") == :bad_kind
+  expect mistake_in("2 waist text cm") == :bad_kind
+  expect mistake_in("2 waist length ft") == :bad_unit
+  expect mistake_in("01 waist text") == :repeated_tag
+  expect mistake_in("2 client text") == :repeated_name
+}
