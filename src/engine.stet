@@ -1,0 +1,98 @@
+// Reads and edits a record as one version of the schema sees it.
+import ./kinds { BadValue }
+import ./record as records { Record, Tag }
+import ./schemas { Field, Schema }
+import ./values { Value }
+
+// `unrecognized` means that something is stored under the field's tag, but not of the field's kind.
+pub type Reading = not_taken | taken(Value) | unrecognized
+
+// `set` holds the value as it was typed.
+pub type Change = set(Text) | clear
+
+// The keys are names of fields.
+pub type Changes = Map<Text, Change>
+
+pub type Reason = no_such_field | holds_unrecognized | bad_value(BadValue)
+pub data Refusal { name: Text, reason: Reason }
+
+pub fn read(record: Record, field: Field) -> Reading {
+  claim never panics
+  claim (result is :not_taken) == (record.get(field.tag) is none)
+  claim every value: Value {
+    if record.get(field.tag) == values.encode(value) {
+      result == if field.kind.accepts(value) { :taken(value) } else { :unrecognized }
+    }
+  }
+
+  bytes = record.get(field.tag) else return :not_taken
+  value = values.decode(bytes) else return :unrecognized
+  if field.kind.accepts(value) { :taken(value) } else { :unrecognized }
+}
+
+// Makes all of the changes, or fails.
+pub fn changed(schema: Schema, before: Record, changes: Changes) -> Record fails Refusal {
+  claim succeeds == every name, change in changes { is_allowed(schema, before, name, change) }
+
+  // Whatever the changes are, a value that this schema doesn't recognize keeps its bytes.
+  claim if succeeds {
+    every tag: Tag {
+      recognizes(schema, before, tag) or result.get(tag) == before.get(tag)
+    }
+  }
+
+  // A field that isn't named keeps its bytes too, or stays not taken.
+  claim if succeeds {
+    every tag: Tag {
+      is_named(schema, changes, tag) or result.get(tag) == before.get(tag)
+    }
+  }
+
+  // A field that's set reads as its new value, even if that's zero. One that's cleared isn't taken.
+  claim if succeeds {
+    every name, change in changes {
+      schema.fields.get(name) is some(field) and shows(read(result, field), field, change)
+    }
+  }
+
+  var after = copy before
+  after.version = schema.version
+  for name, change in changes {
+    field = schema.fields.get(name) else fail Refusal { name, reason: :no_such_field }
+    if read(before, field) is :unrecognized { fail Refusal { name, reason: :holds_unrecognized } }
+    match change {
+      :clear => after.remove(field.tag)
+      :set(typed) => {
+        value = field.kind.parse(typed) catch bad { fail Refusal { name, reason: :bad_value(bad) } }
+        after.put(field.tag, values.encode(value))
+      }
+    }
+  }
+
+  after
+}
+
+// No version number comes into this.
+spec fn is_allowed(schema: Schema, record: Record, name: Text, change: Change) -> Bool {
+  schema.fields.get(name) is some(field)
+    and read(record, field) is not :unrecognized
+    and (change is not :set(typed) or field.kind.parse(typed) returns _)
+}
+
+spec fn recognizes(schema: Schema, record: Record, tag: Tag) -> Bool {
+  any _, field in schema.fields {
+    field.tag == tag and read(record, field) is not :unrecognized
+  }
+}
+
+spec fn is_named(schema: Schema, changes: Changes, tag: Tag) -> Bool {
+  schema.names.get(tag) is some(name) and changes.has(name)
+}
+
+spec fn shows(reading: Reading, field: Field, change: Change) -> Bool {
+  match change {
+    :clear => reading is :not_taken
+    :set(typed) =>
+      reading is :taken(value) and field.kind.parse(typed) returns parsed and value == parsed
+  }
+}
