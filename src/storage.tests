@@ -1,0 +1,50 @@
+import system { FakeDisk }
+import ./engine { Change }
+import ./envelope
+
+with Fs, Disk, FileInfo, FileControl = FakeDisk.new()
+
+fn schema() -> Schema { schemas.parse("version 1\n1 waist length cm") }
+
+fn waist(typed: Str) -> Changes {
+  var changes = Map<Text, Change>()
+  changes["waist"] = :set(typed)
+  changes
+}
+
+fn record_with_waist(typed: Str) -> Record { engine.changed(schema(), Record.new(1), waist(typed)) }
+
+test "a record is created, loaded and updated" {
+  create("ada", schema(), waist("80"))
+  expect load("ada") == record_with_waist("80")
+  update("ada", schema(), waist("81"))
+  expect load("ada") == record_with_waist("81")
+}
+
+test "creating can be repeated, but never replaces a record" {
+  create("ada", schema(), waist("80"))
+  create("ada", schema(), waist("80"))
+  expect create("ada", schema(), waist("81")) fails AlreadyExists {}
+  expect load("ada") == record_with_waist("80")
+}
+
+test "updating doesn't create a record" {
+  expect update("ada", schema(), waist("80")) fails io.Error { reason: :missing, .. }
+  expect not io.exists("ada")
+}
+
+test "a damaged file, even an empty one, is left as it is" {
+  damaged = each(List<u8>(), copy records.encode(record_with_waist("80"))[..30])
+  Fs.files["ada"] = damaged
+  expect load("ada") fails envelope.Damage(_)
+  expect update("ada", schema(), waist("81")) fails envelope.Damage(_)
+  expect create("ada", schema(), waist("80")) fails AlreadyExists {}
+  expect io.read("ada") == damaged
+}
+
+test "a full disk leaves the old record" {
+  create("ada", schema(), waist("80"))
+  Fs.free_bytes = 0
+  expect update("ada", schema(), waist("81")) fails io.Error { reason: :full, .. }
+  expect load("ada") == record_with_waist("80")
+}
