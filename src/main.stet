@@ -16,9 +16,16 @@ claim never uses files except [files.read, io.update]
 type Command =
   // save a new record, from NAME=VALUE
   | save(schema: cli.File, record: cli.File, values: List<Text>)
+  // set NAME=VALUE, or --clear NAME
+  | change(schema: cli.File, record: cli.File, values: List<Text>, Clearing)
   | show(schema: cli.File, record: cli.File)  // print a record
 
-Command is cli.Cli
+data Clearing {
+  clear: List<Text>,  // mark this field as not taken
+}
+
+Command is cli.Cli { change as "edit" }
+Clearing is cli.Cli { clear as "--clear NAME" }
 
 table Outcome | exit_code: u8 {
   refused     | 1
@@ -39,7 +46,7 @@ fn main() -> u8 {
 }
 
 fn run(command: Command) fails Failure {
-  (:save(_, file, _) | :show(_, file)) = command
+  (:save(_, file, _) | :change(_, file, _, _) | :show(_, file)) = command
   execute(command) catch e {
     fail match e {
       Failure(failure) => failure
@@ -58,7 +65,12 @@ fn run(command: Command) fails Failure {
 fn execute(command: Command) {
   match command {
     :save(schema, record, values) =>
-      storage.create(record.path(), load_schema(schema), parse_changes(values))
+      storage.create(record.path(), load_schema(schema), parse_changes(values, []))
+    :change(schema, record, values, clearing) => {
+      changes = parse_changes(values, clearing.clear)
+      if changes.is_empty() { fail bad_usage("edit needs a NAME=VALUE or a --clear NAME") }
+      storage.update(record.path(), load_schema(schema), changes)
+    }
     :show(schema, record) =>
       io.write_stdout(report.text(load_schema(schema), storage.load(record.path())))
   }
@@ -71,13 +83,14 @@ fn load_schema(file: cli.File) -> Schema {
   }
 }
 
-fn parse_changes(values: [Text]) -> Changes {
+fn parse_changes(values: [Text], cleared: [Text]) -> Changes {
   var changes = Map<Text, Change>()
   for argument in values {
     (name, some(typed)) = argument.cut('=') else fail bad_usage("{argument}: expected NAME=VALUE")
     add_change(edit changes, name, :set(typed))
   }
 
+  for name in cleared { add_change(edit changes, name, :clear) }
   changes
 }
 

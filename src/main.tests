@@ -68,3 +68,37 @@ test "a bad schema, a missing record and a damaged one are told apart" with scen
     refuse("show v1 ada", 3, "ada is damaged: its entries are malformed")
   })
 }
+
+test "an older version edits a newer record, and loses nothing" with scenarios {
+  with_tool(() => {
+    succeed("save v2 ada waist=82.5 hem=0 notes=cuffs")
+    original = read_file_bytes("ada")
+    succeed("edit v1 ada sleeve=-1.5 --clear waist")
+    expect shown("v2 ada") == [
+      "Saved under version 1, shown under version 2",
+      "waist   not taken",
+      "sleeve  -1.5 cm",
+      "hem     0 cm (checked, no change)",
+      `notes   "cuffs"`,
+    ]
+
+    succeed("edit v2 ada waist=82.5 --clear sleeve")
+    expect read_file_bytes("ada") == original
+  })
+}
+
+test "an edit that's refused changes nothing" with scenarios {
+  with_tool(() => {
+    refuse("edit v1 ada waist=80", 4, "ada: no such file or folder")
+    write_file("other", "version 3\n2 sleeve text")
+    succeed("save other ada sleeve=raglan")
+    kept = "sleeve: it holds a value that this version doesn't recognize, and must keep"
+    refuse("edit v1 ada waist=80 sleeve=0", 1, kept)
+    refuse("edit v1 ada --clear sleeve", 1, kept)
+    refuse("edit v1 ada --clear hem", 1, "hem: this version of the schema has no such field")
+    refuse("edit v1 ada waist=80 --clear waist", 2, "waist: the field is named twice")
+    refuse("edit v1 ada", 2, "edit needs a NAME=VALUE or a --clear NAME")
+    write_file("ada", "FIT1")
+    refuse("edit v1 ada waist=80", 3, "ada is damaged: it has been cut short or added to")
+  })
+}

@@ -6,10 +6,11 @@ printf 'version 1\n1 waist length cm\n2 sleeve adjustment cm\n' > v1
 printf 'version 2\n1 waist length cm\n2 sleeve adjustment cm\n3 notes text\n' > v2
 mkdir clients
 
-"$PROGRAM" save v2 clients/ada sleeve=0 notes='prefers cuffs'
+"$PROGRAM" save v2 clients/ada waist=80 notes='prefers cuffs'
+"$PROGRAM" edit --clear waist v1 clients/ada sleeve=0
 "$PROGRAM" show v2 clients/ada > out
 diff - out <<'END'
-Saved under version 2, shown under version 2
+Saved under version 1, shown under version 2
 waist   not taken
 sleeve  0 cm (checked, no change)
 notes   "prefers cuffs"
