@@ -1,5 +1,7 @@
 // These tests run the real main on a simulated machine.
-import server/scenarios { CommandResult, read_file_bytes, run_command, write_file }
+import server/scenarios {
+  CommandResult, check_all_or_nothing, check_concurrent, read_file_bytes, run_command, write_file,
+}
 
 const v1 = "version 1\n1 waist length cm\n2 sleeve adjustment cm\n"
 const v2 = "version 2\n1 waist length cm\n2 sleeve adjustment cm\n3 hem adjustment cm\n4 notes text"
@@ -100,5 +102,34 @@ test "an edit that's refused changes nothing" with scenarios {
     refuse("edit v1 ada", 2, "edit needs a NAME=VALUE or a --clear NAME")
     write_file("ada", "FIT1")
     refuse("edit v1 ada waist=80", 3, "ada is damaged: it has been cut short or added to")
+  })
+}
+
+// ## Crashes, and commands that overlap
+
+test "whatever cuts off an edit, the record is the old one or the new one" with scenarios {
+  with_tool(() => {
+    succeed("save v2 ada waist=82.5 hem=0 notes=cuffs")
+    check_all_or_nothing("edit v1 ada sleeve=0 --clear waist", reads: ["show v2 ada"])
+  })
+}
+
+test "whatever cuts off a first save, the record is whole or isn't there" with scenarios {
+  with_tool(() => check_all_or_nothing("save v2 ada waist=82.5 hem=0", reads: ["show v2 ada"]))
+}
+
+table Overlapping | arguments: Str {
+  old_edit        | "edit v1 ada sleeve=0 waist=80"
+  new_edit        | "edit v2 ada hem=1 --clear waist"
+  old_save        | "save v1 ada waist=70"
+  new_save        | "save v2 ada notes=cuffs"
+  show            | "show v2 ada"
+}
+
+test "two commands at once act as if one ran after the other" with scenarios {
+  (first, second, exists) = (each(Overlapping.all), each(Overlapping.all), each(true, false))
+  with_tool(() => {
+    if exists { succeed("save v2 ada waist=82.5") }
+    check_concurrent(first.arguments, second.arguments, reads: ["show v2 ada"])
   })
 }
