@@ -133,3 +133,68 @@ test "two commands at once act as if one ran after the other" with scenarios {
     check_concurrent(first.arguments, second.arguments, reads: ["show v2 ada"])
   })
 }
+
+// ## A model of the shop
+
+// Version 2 adds a field, version 3 drops the first one, and they list them in different orders.
+table Computer | version: Int | schema: Str                                   | knows: List<Measurement> {
+  oldest       | 1            | "7 sleeve adjustment cm\n2 hem adjustment cm" | [:sleeve, :hem]
+  middle       | 2            | "2 hem adjustment cm\n5 cuff adjustment cm\n7 sleeve adjustment cm" | [:hem, :cuff, :sleeve]
+  newest       | 3            | "5 cuff adjustment cm\n2 hem adjustment cm"   | [:cuff, :hem]
+}
+
+table Measurement | tag: Int {
+  hem             | 2
+  cuff            | 5
+  sleeve          | 7
+}
+
+table Finding | option: Str | value: Str | words: Str {
+  not_taken   | "--clear "  | ""         | "not taken"
+  no_change   | ""          | "=0"       | "0 cm (checked, no change)"
+  let_out     | ""          | "=1.50"    | "+1.5 cm"
+  take_in     | ""          | "=-2"      | "-2 cm"
+}
+
+data Visit { computer: Computer, measurement: Measurement, finding: Finding }
+
+fn expected_rows(computer: Computer, findings: Map<Measurement, Finding>) -> List<Text> {
+  var rows = computer.knows.map(known => "{known.name} {findings[known].words}")
+  for other in Measurement.all {
+    if not computer.knows.has(other) and findings[other] != :not_taken {
+      rows.push("#{other.tag} not recognized by this version (kept)")
+    }
+  }
+
+  rows
+}
+
+test "every computer sees the latest finding, whichever made it" (visits: List<Visit>)
+    with scenarios {
+  with_tool(() => {
+    for computer in Computer.all {
+      write_file("./{computer.name}", "version {computer.version}\n{computer.schema}")
+    }
+
+    succeed("save oldest ada")
+    var findings = Map.of(Measurement.all, measurement => (measurement, Finding.not_taken))
+    var saved_under = 1
+    for visit in visits {
+      Visit { computer, measurement, finding } = visit
+      command = "edit {computer.name} ada {finding.option}{measurement.name}{finding.value}"
+      if computer.knows.has(measurement) {
+        succeed(command)
+        findings[measurement] = finding
+        saved_under = computer.version
+      } else {
+        refuse(command, 1, "{measurement.name}: this version of the schema has no such field")
+      }
+
+      for reader in Computer.all {
+        lines = shown("{reader.name} ada").map(line => line.words().list().join(" "))
+        expect lines[0] == "Saved under version {saved_under}, shown under version {reader.version}"
+        expect lines[1..] == expected_rows(reader, findings)
+      }
+    }
+  })
+}
