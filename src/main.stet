@@ -71,8 +71,10 @@ fn execute(command: Command) {
       if changes.is_empty() { fail bad_usage("edit needs a NAME=VALUE or a --clear NAME") }
       storage.update(record.path(), load_schema(schema), changes)
     }
-    :show(schema, record) =>
-      io.write_stdout(report.text(load_schema(schema), storage.load(record.path())))
+    :show(schema, record) => {
+      text = report.text(load_schema(schema), storage.load(record.path()))
+      io.with_stdout(print => print(text))
+    }
   }
 }
 

@@ -105,6 +105,15 @@ test "an edit that's refused changes nothing" with scenarios {
   })
 }
 
+test "a reader that goes away ends show quietly" with scenarios {
+  with_tool(() => {
+    succeed("save v1 ada")
+    process = scenarios.start_command("show v1 ada")
+    process.close_output()
+    expect process.wait_for_exit(1m) == 141
+  })
+}
+
 // ## Crashes, and commands that overlap
 
 test "whatever cuts off an edit, the record is the old one or the new one" with scenarios {
