@@ -19,6 +19,7 @@ pub data Refusal { name: Text, reason: Reason }
 pub fn read(record: Record, field: Field) -> Reading {
   claim never panics
   claim (result is :not_taken) == (record.get(field.tag) is none)
+  claim if result is :taken(value) { record.get(field.tag) == values.encode(value) }
   claim every value: Value {
     if record.get(field.tag) == values.encode(value) {
       result == if field.kind.accepts(value) { :taken(value) } else { :unrecognized }

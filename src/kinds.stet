@@ -16,6 +16,10 @@ pub table BadValue | message: Str {
 }
 
 pub fn Kind.accepts(self, value: Value) -> Bool {
+  // The engine's claims rest on this: the kinds have to agree, and the units needn't.
+  claim result
+    == ((self is :text) == (value is :text(_)) and (self is :length(_)) == (value is :length(_, _)))
+
   match self {
     :text => value is :text(_)
     :length(_) => value is :length(_, _)

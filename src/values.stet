@@ -31,6 +31,8 @@ pub fn encode(value: Value) -> List<u8> {
 
 // Returns none for bytes that this program doesn't understand, such as a later one might write.
 pub fn decode(bytes: [u8]) -> Value? {
+  claim if result is some(value) { encode(value) == bytes }
+
   match try bytes.first() {
     'T' => :text(copy try bytes[1..].utf8())
     'L' => {
