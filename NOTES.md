@@ -18,3 +18,17 @@
 4. If a save is cut off, I have the whole old record or the whole new one.
 5. A damaged file is reported. It's never shown as measurements, and never saved over.
 6. When two edits run at once, neither is lost.
+
+## Other rules
+- An empty value, as in `waist=`, is refused, since it could mean zero or not taken.
+- A number is never rounded. One with a fifth decimal place, an exponent, a comma or a unit is
+  refused. So is one beyond about 9.2 × 10^14, or text that isn't UTF-8.
+- A command can name a field only once, and `edit` has to name at least one.
+- If a field's tag holds a value of another kind, the field is shown as not recognized, and can't be
+  set or cleared. The record's other fields can still be edited.
+- Repeating a `save` succeeds if the file already holds exactly that record.
+- A record remembers the version that last saved it. That's shown, and decides nothing.
+- A damaged file isn't repaired or partly shown. Restore it, or remove it and save a new one.
+- After exit code 4, a save or an edit may have been made in full. It's safe to run it again.
+- A field's name can't begin with `-`, or contain `=`, `#`, a space or a control character.
+- `show` puts text in quotes, and escapes or replaces its control characters.
