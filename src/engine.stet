@@ -49,12 +49,14 @@ pub fn changed(schema: Schema, before: Record, changes: Changes) -> Record fails
     }
   }
 
-  // A field that's set reads as its new value, even if that's zero. One that's cleared isn't taken.
+  // A field that's set reads as what was typed, even zero. One that's cleared isn't taken.
   claim if succeeds {
     every name, change in changes {
       schema.fields.get(name) is some(field) and shows(read(result, field), field, change)
     }
   }
+
+  claim if succeeds { result.version == schema.version }
 
   var after = copy before
   after.version = schema.version
@@ -93,7 +95,9 @@ spec fn is_named(schema: Schema, changes: Changes, tag: Tag) -> Bool {
 spec fn shows(reading: Reading, field: Field, change: Change) -> Bool {
   match change {
     :clear => reading is :not_taken
-    :set(typed) =>
-      reading is :taken(value) and field.kind.parse(typed) returns parsed and value == parsed
+    :set(typed) => reading is :taken(value)
+      and field.kind.means(typed, value)
+      and field.kind.parse(typed) returns parsed
+      and value == parsed
   }
 }

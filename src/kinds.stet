@@ -33,6 +33,14 @@ pub fn Kind.parse(self, typed: Str) -> Value fails BadValue {
   // A blank could mean zero or not taken, so it's never guessed at.
   claim if typed.is_empty() { fails }
 
+  // A number gets the field's unit, and exactly the amount that was typed.
+  claim if succeeds { @means(typed, result) }
+
+  // Nothing is refused that the field could hold.
+  claim every value: Value {
+    if @means(typed, value) { succeeds }
+  }
+
   if typed.is_empty() { fail BadValue.empty }
   match self {
     :text => :text(system.raw_name_bytes(typed).into_text() else fail BadValue.not_utf8)
@@ -43,13 +51,62 @@ pub fn Kind.parse(self, typed: Str) -> Value fails BadValue {
 
 // Nothing is rounded, since that could turn a small adjustment into "no change".
 fn parse_amount(typed: Str) -> Amount fails BadValue {
-  // Amount.read also takes an exponent, but here 8e2 is far likelier to be a slip than 800.
+  claim if succeeds { spells(typed, result.units) }
+  claim every amount: Amount {
+    if spells(typed, amount.units) { succeeds }
+  }
+
+  // There's no exponent, since here 8e2 is far likelier to be a slip than 800.
   unsigned = typed.strip_prefix("-") else typed.trim_prefix("+")
   (whole, after_point) = unsigned.cut('.')
   fraction = after_point else ""
   is_plain = whole.size + fraction.size > 0 and is_digits(whole) and is_digits(fraction)
   if not is_plain or fraction.size > Amount.places { fail BadValue.not_a_number }
-  Amount.read(typed) else fail BadValue.too_large
+
+  // With all four places and no point, it's a count of ten-thousandths.
+  sign = if typed.starts_with("-") { "-" } else { "+" }
+  padded = fraction.pad_end(Amount.places, '0')
+  proof digits_join(whole, padded)
+  proof padding_scales(fraction, 4 - fraction.size)
+  count = "{sign}{whole}{padded}"
+  prove count.bytes[1..] == whole.bytes + padded.bytes
+  Amount.units(count.to_int() else fail BadValue.too_large)
 }
 
 fn is_digits(text: Str) -> Bool { text.bytes.all(byte => byte.is_digit()) }
+
+// Typing this into a field of this kind stands for this value.
+pub spec fn Kind.means(self, typed: Str, value: Value) -> Bool {
+  match value {
+    :text(text) => self is :text and typed.size > 0 and text.bytes == system.raw_name_bytes(typed)
+    :length(length, unit) => self == :length(unit) and spells(typed, length.units)
+    :adjustment(amount, unit) => self == :adjustment(unit) and spells(typed, amount.units)
+  }
+}
+
+// The text is a plain number, with at most four decimal places, of this many ten-thousandths.
+pub spec fn spells(text: [u8], ten_thousandths: Int) -> Bool {
+  unsigned = if text.starts_with("-") or text.starts_with("+") { text[1..] } else { text }
+  (whole, after_point) = unsigned.cut('.')
+  fraction = after_point else []
+  magnitude =
+    value_of_digits(whole, 10) * 10_000 + value_of_digits(fraction, 10) * pow10(4 - fraction.size)
+
+  whole.size + fraction.size > 0
+    and fraction.size <= 4
+    and (every byte in whole { '0' <= byte <= '9' })
+    and (every byte in fraction { '0' <= byte <= '9' })
+    and ten_thousandths == if text.starts_with("-") { -magnitude } else { magnitude }
+}
+
+proof fn digits_join(high: [u8], low: [u8]) {
+  claim value_of_digits(high + low, 10)
+    == value_of_digits(high, 10) * pow10(low.size) + value_of_digits(low, 10)
+}
+
+proof fn padding_scales(digits: [u8], zeros: Int) {
+  require zeros >= 0
+
+  claim value_of_digits(digits + repeated_byte('0', zeros), 10)
+    == value_of_digits(digits, 10) * pow10(zeros)
+}
