@@ -104,9 +104,24 @@ proof fn digits_join(high: [u8], low: [u8]) {
     == value_of_digits(high, 10) * pow10(low.size) + value_of_digits(low, 10)
 }
 
-proof fn padding_scales(digits: [u8], zeros: Int) {
+pub proof fn padding_scales(digits: [u8], zeros: Int) {
   require zeros >= 0
 
   claim value_of_digits(digits + repeated_byte('0', zeros), 10)
     == value_of_digits(digits, 10) * pow10(zeros)
+}
+
+// A number that's written from these parts has the value that they give it.
+pub proof fn parts_spell(sign: [u8], whole: [u8], fraction: [u8], ten_thousandths: Int) {
+  require sign == "" or sign == "+" or sign == "-"
+  require whole.size > 0, every byte in whole { '0' <= byte <= '9' }
+  require fraction.size <= 4, every byte in fraction { '0' <= byte <= '9' }
+  require (if sign == "-" { -ten_thousandths } else { ten_thousandths })
+    == value_of_digits(whole, 10) * 10_000
+      + value_of_digits(fraction, 10) * pow10(4 - fraction.size)
+
+  claim spells(sign + whole + "." + fraction, ten_thousandths)
+  claim if fraction.size == 0 { spells(sign + whole, ten_thousandths) }
+
+  cut_join(whole, '.', fraction)
 }

@@ -2,9 +2,12 @@
 import json
 import unicode
 import ./engine { Reading }
+import ./kinds
 import ./record as records { Record }
 import ./schemas { Schema }
 import ./values { Amount, Unit }
+
+const units_per_whole = 10_000
 
 // Lists every field of the schema, and then each stored tag that the schema doesn't have.
 pub fn text(schema: Schema, record: Record) -> Text {
@@ -20,6 +23,7 @@ pub fn text(schema: Schema, record: Record) -> Text {
 
 fn describe(reading: Reading) -> Text {
   claim (result == "not taken") == (reading is :not_taken)
+  claim says(result, reading)
 
   match reading {
     :not_taken => "not taken"
@@ -27,17 +31,67 @@ fn describe(reading: Reading) -> Text {
 
     // The quotes keep a text from passing for any of the others.
     :taken(:text(words)) => json.quote(words)
-    :taken(:length(length, unit)) => quantity(length, unit)
+    :taken(:length(length, unit)) => quantity("", length, unit)
     :taken(:adjustment(amount, unit)) => describe_adjustment(amount, unit)
   }
 }
 
 fn describe_adjustment(amount: Amount, unit: Unit) -> Text {
+  claim says_adjustment(result, amount, unit)
+
   if amount == 0 { return "0 {unit.symbol} (checked, no change)" }
-  sign = if amount > 0 { "+" } else { "" }
-  "{sign}{quantity(amount, unit)}"
+  quantity(if amount > 0 { "+" } else { "-" }, amount, unit)
 }
 
-fn quantity(amount: Amount, unit: Unit) -> Text {
-  "{amount.text().without_trailing_zeros()} {unit.symbol}"
+// Writes the sign, the amount without a sign of its own or trailing zeros, and the unit.
+fn quantity(sign: Str, amount: Amount, unit: Unit) -> Text {
+  proved require if amount < 0 { sign == "-" } else { sign == "+" or sign == "" }
+
+  claim says_quantity(result, amount, unit)
+  claim if sign == "" { '0' <= result[0] <= '9' } else { result[0] == sign[0] }
+
+  whole = "{(amount.units / units_per_whole).abs()}"
+  places = (amount.units % units_per_whole).abs().zero_pad(Amount.places)
+  fraction = places.trim_end_chars("0")
+  number = if fraction.is_empty() { "{sign}{whole}" } else { "{sign}{whole}.{fraction}" }
+  proof decimal_back((amount.units / units_per_whole).abs())
+  proof number_reads_back((amount.units / units_per_whole).abs(), 0)
+  proof number_reads_back((amount.units % units_per_whole).abs(), 4)
+  prove places.size == 4
+  prove places.bytes == fraction.bytes + repeated_byte('0', 4 - fraction.size)
+  proof kinds.padding_scales(fraction, 4 - fraction.size)
+  proof kinds.parts_spell(sign, whole, fraction, amount.units)
+  prove kinds.spells(number, amount.units)
+  "{number} {unit.symbol}"
+}
+
+// These words tell a person this reading.
+spec fn says(words: [u8], reading: Reading) -> Bool {
+  match reading {
+    :not_taken => words == "not taken"
+    :unrecognized => words == "not recognized by this version (kept)"
+    :taken(:text(saved)) =>
+      json.is_one_quoted_string(words) and json.text_at(words, 0) == saved.bytes
+    :taken(:length(length, unit)) => says_quantity(words, length, unit) and '0' <= words[0] <= '9'
+    :taken(:adjustment(amount, unit)) => says_adjustment(words, amount, unit)
+  }
+}
+
+spec fn says_adjustment(words: [u8], amount: Amount, unit: Unit) -> Bool {
+  if amount.units == 0 { return words == "0 " + unit.symbol + " (checked, no change)" }
+  says_quantity(words, amount, unit) and words[0] == if amount.units > 0 { '+' } else { '-' }
+}
+
+// The words are a number that's exactly this amount, a space and this unit.
+spec fn says_quantity(words: [u8], amount: Amount, unit: Unit) -> Bool {
+  number_size = words.size - 1 - unit.symbol.size
+  number_size > 0
+    and words[number_size..] == " " + unit.symbol
+    and kinds.spells(words[..number_size], amount.units)
+}
+
+// Whatever the wording is, nobody can mistake one reading for another: not a small adjustment for
+// none, one unit for another, or a text for a measurement.
+pub proof fn readings_never_share_words(first: Reading, second: Reading) {
+  claim if describe(first) == describe(second) { first == second }
 }

@@ -10,6 +10,23 @@ test "each reading has its own words" {
   expect describe(:taken(:text("not taken"))) == `"not taken"`
 }
 
+test "zero and the smallest adjustments are shown in their own units" {
+  (unit, symbol) = each((Unit.millimeters, "mm"), (Unit.centimeters, "cm"), (Unit.inches, "in"))
+  expect describe(:taken(:adjustment(0, unit))) == "0 {symbol} (checked, no change)"
+  expect describe(:taken(:adjustment(-0.005, unit))) == "-0.005 {symbol}"
+  expect describe(:taken(:adjustment(-0.0001, unit))) == "-0.0001 {symbol}"
+}
+
+test "the largest amounts are shown in full" {
+  expect describe_adjustment(922337203685477.5807, :inches) == "+922337203685477.5807 in"
+  expect describe_adjustment(-922337203685477.5808, :inches) == "-922337203685477.5808 in"
+}
+
+test "a number is written as the standard library writes it" (amount: Amount) {
+  expect quantity(if amount < 0 { "-" } else { "" }, amount, :inches)
+    == "{amount.text().without_trailing_zeros()} in"
+}
+
 test "fields come in the schema's order, and then the unknown tags" {
   var record = Record.new(5)
   record.put(1, values.encode(:text("Ada\nhem 0 cm\u{1b}[2J\u{9b}")))
