@@ -9,16 +9,38 @@ import ./values { Amount, Unit }
 
 const units_per_whole = 10_000
 
-// Lists every field of the schema, and then each stored tag that the schema doesn't have.
+data Row { label: Text, words: Text }
+
 pub fn text(schema: Schema, record: Record) -> Text {
-  var rows = List<List<Text>>()
-  for name, field in schema.fields { rows.push([name, describe(engine.read(record, field))]) }
-  for entry in record.entries {
-    if not schema.names.has(entry.tag) { rows.push(["#{entry.tag}", describe(:unrecognized)]) }
+  claim any lay_out(rows) returned lines {
+    lists(rows, schema, record)
+      and result
+        == "Saved under version {record.version}, shown under version {schema.version}\n{lines}"
   }
 
   "Saved under version {record.version}, shown under version {schema.version}\n"
-    + unicode.format_table(rows, [])
+    + lay_out(rows_of(schema, record))
+}
+
+fn rows_of(schema: Schema, record: Record) -> List<Row> {
+  claim lists(result, schema, record)
+
+  var rows = List<Row>()
+  for name, field in schema.fields {
+    rows.push(Row { label: name, words: describe(engine.read(record, field)) })
+  }
+
+  for entry in record.entries {
+    if not schema.names.has(entry.tag) {
+      rows.push(Row { label: "#{entry.tag}", words: describe(:unrecognized) })
+    }
+  }
+
+  rows
+}
+
+fn lay_out(rows: [Row]) -> Text {
+  unicode.format_table(rows.map(row => [row.label, row.words]), [])
 }
 
 fn describe(reading: Reading) -> Text {
@@ -63,6 +85,23 @@ fn quantity(sign: Str, amount: Amount, unit: Unit) -> Text {
   proof kinds.parts_spell(sign, whole, fraction, amount.units)
   prove kinds.spells(number, amount.units)
   "{number} {unit.symbol}"
+}
+
+// ## What the report has to say
+
+// Each field of the schema has a row, in order, with its own reading beside its name. The other
+// rows are the stored tags that the schema doesn't have.
+spec fn lists(rows: [Row], schema: Schema, record: Record) -> Bool {
+  fields = schema.fields.entry_list()
+  unknown = record.entries.filter(entry => not schema.names.has(entry.tag))
+  rows.size == fields.size + unknown.size
+    and (every i, field in fields {
+      rows[i].label == field.key and says(rows[i].words, engine.read(record, field.value))
+    })
+    and every i, entry in unknown {
+      row = rows[fields.size + i]
+      row.label == "#{entry.tag}" and says(row.words, :unrecognized)
+    }
 }
 
 // These words tell a person this reading.
