@@ -31,4 +31,4 @@
 - A damaged file isn't repaired or partly shown. Restore it, or remove it and save a new one.
 - After exit code 4, a save or an edit may have been made in full. It's safe to run it again.
 - A field's name can't begin with `-`, or contain `=`, `#`, a space or a control character.
-- `show` puts text in quotes, and escapes or replaces its control characters.
+- `show` writes a text as a JSON string, in which control characters and direction marks are escaped.

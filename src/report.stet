@@ -40,7 +40,22 @@ fn rows_of(schema: Schema, record: Record) -> List<Row> {
 }
 
 fn lay_out(rows: [Row]) -> Text {
-  unicode.format_table(rows.map(row => [row.label, row.words]), [])
+  unicode.format_table(rows.map(row => [row.label, escape_unprintable(row.words)]), [])
+}
+
+// JSON's quoting leaves some characters that aren't safe to print, and the table would drop or
+// replace them. Only a quoted text can have any, so JSON's escapes fit.
+fn escape_unprintable(words: Str) -> Text {
+  var escaped = ""
+  for char in words.chars {
+    if char.is_unsafe_to_print() {
+      for code_unit in "{char}".to_utf16() { escaped.add("\\u{Int(code_unit).hex(4)}") }
+    } else {
+      escaped.push_char(char)
+    }
+  }
+
+  escaped
 }
 
 fn describe(reading: Reading) -> Text {

@@ -37,7 +37,24 @@ test "fields come in the schema's order, and then the unknown tags" {
     "Saved under version 5, shown under version 1",
     "hem     not taken",
     "hip     not recognized by this version (kept)",
-    "client  \"Ada\\nhem 0 cm\\u001b[2J\u{fffd}\"",
+    "client  \"Ada\\nhem 0 cm\\u001b[2J\\u009b\"",
     "#2      not recognized by this version (kept)",
   ]
+}
+
+// Reads a text back from the report, as a program that was given only the report would.
+fn shown_text(saved: Str) -> Text? {
+  var record = Record.new(1)
+  record.put(1, values.encode(:text(saved)))
+  [_, line] = text(schemas.parse("version 1\n1 notes text"), record).lines() else return none
+  expect not line.chars.any(char => char.is_unsafe_to_print())
+  json.unquote(try line.strip_prefix("notes  "))
+}
+
+test "any text can be read back from the report" (saved: Text) { expect shown_text(saved) == saved }
+
+test "a character that isn't safe to print is neither dropped nor replaced" {
+  unsafe = each("\u{200e}", "\u{200f}", "\u{61c}", "\u{202e}", "\u{7f}", "\u{2028}", "\u{10fe80}")
+  saved = each(unsafe, "שרה{unsafe} \\{unsafe}\"  ")
+  expect shown_text(saved) == saved
 }
