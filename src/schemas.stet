@@ -34,8 +34,30 @@ pub table Mistake | message: Str {
 pub data BadSchema { line_number: Int, mistake: Mistake }
 
 pub fn parse(text: Str) -> Schema fails BadSchema {
+  // Each field has the tag, the kind and the unit that its line gives it.
+  claim if succeeds {
+    every name, field in result.fields {
+      any line in text.lines() { declares(words_in(line), name, field) }
+    }
+  }
+
+  // No line is passed over.
+  claim if succeeds {
+    every line in text.lines() { words_in(line).size == 0 or follows(result, words_in(line)) }
+  }
+
   var found: Schema? = none
   for index, line in text.lines() {
+    invariant if found is some(schema) {
+      every name, field in schema.fields {
+        any earlier in text.lines()[..index] { declares(words_in(earlier), name, field) }
+      }
+    }
+
+    invariant every earlier in text.lines()[..index] {
+      words_in(earlier).size == 0 or (found is some(schema) and follows(schema, words_in(earlier)))
+    }
+
     words = line.cut('#').0.words().list()
     if words.is_empty() { continue }
     {
@@ -49,12 +71,31 @@ pub fn parse(text: Str) -> Schema fails BadSchema {
 }
 
 fn parse_heading(words: [Str]) -> Schema fails Mistake {
+  claim if succeeds {
+    is_heading(words.map(word => word.bytes), result.version) and result.fields.is_empty()
+  }
+
   ["version", digits] = words else fail Mistake.no_version
   version = parse_u32(digits) else fail Mistake.no_version
   Schema { version, fields: Map(), names: Map() }
 }
 
 fn Schema.declare(edit self, words: [Str]) fails Mistake {
+  claim if succeeds {
+    words.size > 1
+      and not (old @fields).has(words[1])
+      and @fields.get(words[1]) is some(field)
+      and declares(words.map(word => word.bytes), words[1], field)
+  }
+
+  claim if succeeds {
+    every other: Text {
+      other == words[1] or @fields.get(other) == (old @fields).get(other)
+    }
+  }
+
+  claim @version == old @version
+
   [digits, name, _, ..] = words else fail Mistake.not_a_field
   tag = parse_u32(digits) else fail Mistake.bad_tag
   if not is_name(name) { fail Mistake.bad_name }
@@ -84,3 +125,27 @@ fn parse_unit(word: Str) -> Unit fails Mistake {
 }
 
 fn parse_u32(digits: Str) -> u32? { u32.of(try digits.to_u64()) }
+
+// ## What a line means
+
+spec fn words_in(line: [u8]) -> List<List<u8>> { line.cut('#').0.word_list() }
+
+spec fn follows(schema: Schema, words: [[u8]]) -> Bool {
+  is_heading(words, schema.version)
+    or any name, field in schema.fields { declares(words, name, field) }
+}
+
+spec fn is_heading(words: [[u8]], version: Version) -> Bool {
+  words.size == 2 and words[0] == "version" and parsed_int(words[1]) == Int(version)
+}
+
+spec fn declares(words: [[u8]], name: Str, field: Field) -> Bool {
+  words.size >= 3
+    and parsed_int(words[0]) == Int(field.tag)
+    and words[1] == name
+    and match field.kind {
+      :text => words.size == 3 and words[2] == "text"
+      :length(unit) => words.size == 4 and words[2] == "length" and words[3] == unit.symbol
+      :adjustment(unit) => words.size == 4 and words[2] == "adjustment" and words[3] == unit.symbol
+    }
+}

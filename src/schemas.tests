@@ -40,3 +40,22 @@ test "each mistake is reported with its line" {
   expect mistake_in("01 waist text") == :repeated_tag
   expect mistake_in("2 client text") == :repeated_name
 }
+
+table Spelling  | words: Str      | kind: Kind {
+  text          | "text"          | :text
+  length_mm     | "length mm"     | :length(:millimeters)
+  length_cm     | "length cm"     | :length(:centimeters)
+  length_in     | "length in"     | :length(:inches)
+  adjustment_mm | "adjustment mm" | :adjustment(:millimeters)
+  adjustment_cm | "adjustment cm" | :adjustment(:centimeters)
+  adjustment_in | "adjustment in" | :adjustment(:inches)
+}
+
+// The claims on parse would hold if it refused everything, and don't cover the order.
+test "any sound schema is accepted, in order" (version: Version, spellings: Map<Tag, Spelling>) {
+  lines = spellings.map((tag, spelling) => "{tag} field{tag} {spelling.words}\n")
+  schema = parse("version {version}\n{lines.join("")}")
+  expect schema.version == version
+  expect schema.fields.keys() == spellings.map((tag, _) => "field{tag}")
+  expect schema.fields.values() == spellings.map((tag, each) => Field { tag, kind: each.kind })
+}
