@@ -12,6 +12,9 @@ import ./storage
 // Nothing writes a file in any way but the atomic one.
 claim never uses files except [files.read, io.update]
 
+// Nor does anything get round the claims on these two, as a new command might.
+claim never uses files except [files.read, storage.create, storage.update]
+
 // Saves, edits and shows a tailor's fitting measurements.
 type Command =
   // save a new record, from NAME=VALUE

@@ -10,25 +10,71 @@ import ./schemas { Schema }
 
 pub data AlreadyExists {}
 
-pub fn load(path: Path) -> Record { records.decode(io.read(path)) }
+pub fn load(path: Path) -> Record {
+  claim never uses files except [files.read]
+
+  // It's the record that one read of this file found, and never a part of a damaged one.
+  claim if succeeds {
+    any io.read(from, _) returned file { from == path and records.is_file_of(file, result) }
+  }
+
+  records.decode(io.read(path))
+}
 
 // Saves a new record. It's safe to repeat after a crash, since finding the very same record there
 // counts as success.
 pub fn create(path: Path, schema: Schema, changes: Changes) {
+  claim never uses files except [io.update]
+  claim io.update.calls.size <= 1
+  claim before io.update(target, _, _, _) { target == path }
+  claim if succeeds { io.update returned _ }
+
+  // What's saved is the engine's edit of an empty record.
+  claim before created_file(_, file) {
+    engine.changed(schema, Record.new(schema.version), changes) returns record
+      and records.is_file_of(file, record)
+  }
+
   file = records.encode(engine.changed(schema, Record.new(schema.version), changes))
   io.update(path, existing => {
-    if existing is some(bytes) and bytes != file { fail AlreadyExists {} }
-    copy file
+    claim if succeeds { result == created_file(existing, file) }
+
+    created_file(existing, file)
   })
 }
 
+fn created_file(existing: [u8]?, file: [u8]) -> List<u8> {
+  // Whatever is there already, even a damaged file, keeps its bytes.
+  claim succeeds == (existing is none or existing == file)
+  claim if succeeds { result == file }
+
+  if existing is some(bytes) and bytes != file { fail AlreadyExists {} }
+  copy file
+}
+
 pub fn update(path: Path, schema: Schema, changes: Changes) {
+  // The record is read and replaced in one turn, so no other edit can come in between.
+  claim never uses files except [io.update]
+  claim io.update.calls.size <= 1
+  claim before io.update(target, _, _, _) { target == path }
+  claim if succeeds { io.update returned _ }
+
   io.update(path, existing => {
+    claim if succeeds {
+      existing is some(file) and result == edited_file(file, schema, changes)
+    }
+
     edited_file(existing else fail io.error(path, :missing), schema, changes)
   })
 }
 
 fn edited_file(file: [u8], schema: Schema, changes: Changes) -> List<u8> {
+  // Any sound record can be edited, whichever version saved it.
+  claim if records.decode(file) returns before
+      and engine.changed(schema, before, changes) returns _ {
+    succeeds
+  }
+
   // Only a sound record is replaced, and only by the engine's edit of it.
   claim if succeeds {
     records.decode(file) returns before
