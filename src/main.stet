@@ -40,6 +40,10 @@ table Outcome | exit_code: u8 {
 data Failure { outcome: Outcome, message: Text }
 
 fn main() -> u8 {
+  // The command that was typed is run, and a failure never ends with the code for success.
+  claim after cli.read<Command>(_, _, _, _, _) returned command { execute(command) called }
+  claim if result == 0 { execute never failed }
+
   command = cli.read<Command>("fitting") catch e { return cli.report(e) }
   run(command) catch failure {
     return io.report(failure.outcome.exit_code, "fitting: {system.unquoted_line(failure.message)}")
@@ -66,6 +70,36 @@ fn run(command: Command) fails Failure {
 }
 
 fn execute(command: Command) {
+  // Storage gets just the file, the schema and the changes that the command names.
+  claim before storage.create(path, schema, changes) {
+    command is :save(schema_file, file, values)
+      and path == file.path()
+      and (last load_schema(schema_file) returned loaded and identical(loaded, schema))
+      and are_asked_for(changes, values, [])
+  }
+
+  claim before storage.update(path, schema, changes) {
+    command is :change(schema_file, file, values, clearing)
+      and path == file.path()
+      and (last load_schema(schema_file) returned loaded and identical(loaded, schema))
+      and are_asked_for(changes, values, clearing.clear)
+  }
+
+  // A command that succeeds has done its job.
+  claim if succeeds {
+    match command {
+      :save(_, _, _) => storage.create returned _
+      :change(_, _, _, _) => storage.update returned _
+      :show(schema_file, file) => any load_schema(source) returned schema {
+        any storage.load(path) returned record {
+          source == schema_file
+            and path == file.path()
+            and io.printed() == report.text(schema, record).bytes
+        }
+      }
+    }
+  }
+
   match command {
     :save(schema, record, values) =>
       storage.create(record.path(), load_schema(schema), parse_changes(values, []))
@@ -82,6 +116,12 @@ fn execute(command: Command) {
 }
 
 fn load_schema(file: cli.File) -> Schema {
+  claim if succeeds {
+    any io.read_text(path, _) returned text {
+      path == file.path() and schemas.parse(text) returns parsed and identical(parsed, result)
+    }
+  }
+
   text = io.read_text(file.path()) catch e { fail bad_usage(e.unquoted()) }
   schemas.parse(text) catch bad {
     fail bad_usage("{file.text()}:{bad.line_number}: {bad.mistake.message}")
@@ -89,6 +129,8 @@ fn load_schema(file: cli.File) -> Schema {
 }
 
 fn parse_changes(values: [Text], cleared: [Text]) -> Changes {
+  claim if succeeds { are_asked_for(result, values, cleared) }
+
   var changes = Map<Text, Change>()
   for argument in values {
     (name, some(typed)) = argument.cut('=') else fail bad_usage("{argument}: expected NAME=VALUE")
@@ -97,6 +139,21 @@ fn parse_changes(values: [Text], cleared: [Text]) -> Changes {
 
   for name in cleared { add_change(edit changes, name, :clear) }
   changes
+}
+
+// Each NAME=VALUE sets that field, each --clear NAME clears one, and there are no other changes.
+spec fn are_asked_for(changes: Changes, values: [Text], cleared: [Text]) -> Bool {
+  (every argument in values {
+    any name, change in changes { sets(argument, name, change) }
+  })
+    and (every name in cleared { changes.get(name) is some(:clear) })
+    and every name, change in changes {
+      cleared.has(name) or any argument in values { sets(argument, name, change) }
+    }
+}
+
+spec fn sets(argument: [u8], name: [u8], change: Change) -> Bool {
+  change is :set(typed) and not name.has('=') and argument == name + "=" + typed
 }
 
 fn add_change(edit changes: Changes, name: Str, take change: Change) {

@@ -105,6 +105,16 @@ test "an edit that's refused changes nothing" with scenarios {
   })
 }
 
+test "a mistake in the command line changes nothing" with scenarios {
+  with_tool(() => {
+    succeed("save v1 ada waist=80")
+    before = read_file_bytes("ada")
+    result = run_command(each("", "edit v1", "edit v1 ada sleeve=0 --clear", "show v1 ada waist=1"))
+    expect result.exit_code == 2 and result.stdout == "" and result.stderr != ""
+    expect read_file_bytes("ada") == before
+  })
+}
+
 test "a reader that goes away ends show quietly" with scenarios {
   with_tool(() => {
     succeed("save v1 ada")
