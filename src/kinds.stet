@@ -122,6 +122,4 @@ pub proof fn parts_spell(sign: [u8], whole: [u8], fraction: [u8], ten_thousandth
 
   claim spells(sign + whole + "." + fraction, ten_thousandths)
   claim if fraction.size == 0 { spells(sign + whole, ten_thousandths) }
-
-  cut_join(whole, '.', fraction)
 }
