@@ -8,6 +8,7 @@ import ./schemas { Schema }
 import ./values { Amount, Unit }
 
 const units_per_whole = 10_000
+const printable_ascii = ascii_set_where(byte => byte is ' '..='~')
 
 data Row { label: Text, words: Text }
 
@@ -39,13 +40,20 @@ fn rows_of(schema: Schema, record: Record) -> List<Row> {
   rows
 }
 
-fn lay_out(rows: [Row]) -> Text {
-  unicode.format_table(rows.map(row => [row.label, escape_unprintable(row.words)]), [])
+fn lay_out(take rows: List<Row>) -> Text {
+  var cells = List<List<Text>>()
+  for row in take rows {
+    Row { label, words } = take row
+    cells.push([label, escape_unprintable(words)])
+  }
+
+  unicode.format_table(cells, [])
 }
 
 // JSON's quoting leaves some characters that aren't safe to print, and the table would drop or
 // replace them. Only a quoted text can have any, so JSON's escapes fit.
-fn escape_unprintable(words: Str) -> Text {
+fn escape_unprintable(take words: Text) -> Text {
+  if words.bytes.skip(0, printable_ascii) == words.size { return words }
   var escaped = ""
   for char in words.chars {
     if char.is_unsafe_to_print() {
