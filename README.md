@@ -54,23 +54,47 @@ hidden file beside the record, syncs it and renames it into place. If a crash le
 behind, the next save of that record removes it.
 
 ## What's proved and what's tested
-Proved, for every input:
+Proved for every input, given the standard library's own claims:
+
+**The file**
 - Every record reads back exactly, whatever its version, tags and values. A file that isn't exactly
   some record's encoding is refused, and decoding never panics.
 - A file is refused if it's been cut short or added to, or if any one byte has changed. (Wider damage
   is left to the CRC-32, which misses about one case in four billion.)
+
+**Saving and editing**
+- If a schema is accepted, each field has the tag, kind and unit that its line gives it, no line is
+  passed over, and no two fields share a tag.
+- A typed number is stored with exactly its amount, in its field's unit, and a text with the bytes
+  that were typed. Every value that the field can hold is accepted, and an empty one never is.
 - The engine's edit keeps the bytes of every value that the schema doesn't recognize, and of every
   field that isn't named. It succeeds exactly when each named field is in the schema, holds nothing
-  unrecognized and is given a value that parses.
-- A field that's set reads back as the value that was parsed, even zero, and one that's cleared reads
-  as not taken. Just those fields that have no entry get the words "not taken".
-- No two fields of a schema share a tag.
-- The program writes files only through the standard library's atomic update.
+  unrecognized and is cleared or given a value that it can hold.
+- A field that's set reads back as what was typed, even zero, and one that's cleared as not taken.
+- `save` and `edit` apply just the changes in their arguments, under the schema and to the file that
+  they name, in one call of the standard library's atomic update. Nothing else writes a file.
+- `save` never replaces different bytes, and `edit` replaces only a sound record.
+- A `save`, `edit` or `show` that fails doesn't end with exit code 0.
+
+**Showing**
+- `show` prints the report of the record that it read from the file. The report has a row for each
+  field, with that field's own reading beside its name, and one for each stored tag that the schema
+  doesn't have. The proof stops at these rows, before they're lined up and escaped.
+- A number's words give its exact amount and the unit that it was taken in. A text's are a JSON
+  string of that text.
+- No two readings have the same words. Only an adjustment of zero reads as "checked, no change",
+  and only a field with no entry as "not taken".
 
 Only tested:
 - That a kill, a power cut or a failing disk leaves the old record or the new one. Each is simulated
   at every file operation, and the built program is also killed during real saves.
-- That commands which run at once lose nothing.
-- Parsing schemas, numbers and the command line, the rest of `show`'s output, and that each command
-  connects the proved parts to the right file. A model of three versions checks these together.
+- That commands which run at once lose nothing. This and the last rest on the atomic update.
+- Lining up the rows, and escaping what isn't safe to print so that a text can still be read back.
+- That a sound schema is accepted and keeps its order, which names it allows, and that `mm`, `cm`
+  and `in` stand for the right units.
+- Splitting the command line into a command and its arguments, that a sound one is accepted, and
+  each failure's message and exit code.
 - That the bytes are those described above. A second encoder checks a 24 MB record.
+
+A model of three versions also tests the commands from end to end. It has every kind and unit, and
+fields that are added, dropped, reordered, renamed or given another unit or kind.

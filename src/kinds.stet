@@ -75,6 +75,8 @@ fn parse_amount(typed: Str) -> Amount fails BadValue {
 
 fn is_digits(text: Str) -> Bool { text.bytes.all(byte => byte.is_digit()) }
 
+// ## What a typed value means
+
 // Typing this into a field of this kind stands for this value.
 pub spec fn Kind.means(self, typed: Str, value: Value) -> Bool {
   match value {
