@@ -73,7 +73,8 @@ Proved for every input, given the standard library's own claims:
 - A field that's set reads back as what was typed, even zero, and one that's cleared as not taken.
 - `save` and `edit` apply just the changes in their arguments, under the schema and to the file that
   they name, in one call of the standard library's atomic update. Nothing else writes a file.
-- `save` never replaces different bytes, and `edit` replaces only a sound record.
+- `save` starts from a record with nothing taken, and never replaces different bytes. `edit` replaces
+  only a sound record.
 - A `save`, `edit` or `show` that fails doesn't end with exit code 0.
 
 **Showing**

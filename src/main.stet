@@ -12,8 +12,9 @@ import ./storage
 // Nothing writes a file in any way but the atomic one.
 claim never uses files except [files.read, io.update]
 
-// Nor does anything get round the claims on these two, as a new command might.
+// Nor does a write get round the claims on these functions, as a new command's might.
 claim never uses files except [files.read, storage.create, storage.update]
+claim never uses files except [files.read, execute]
 
 // Saves, edits and shows a tailor's fitting measurements.
 type Command =
@@ -41,6 +42,7 @@ data Failure { outcome: Outcome, message: Text }
 
 fn main() -> u8 {
   // The command that was typed is run, and a failure never ends with the code for success.
+  claim cli.read<Command> called and execute.calls.size <= 1
   claim after cli.read<Command>(_, _, _, _, _) returned command { execute(command) called }
   claim if result == 0 { execute never failed }
 
@@ -84,6 +86,8 @@ fn execute(command: Command) {
       and (last load_schema(schema_file) returned loaded and identical(loaded, schema))
       and are_asked_for(changes, values, clearing.clear)
   }
+
+  claim storage.create.calls.size + storage.update.calls.size <= 1
 
   // A command that succeeds has done its job.
   claim if succeeds {

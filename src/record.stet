@@ -27,7 +27,12 @@ pub spec fn are_in_order(entries: [Entry]) -> Bool {
   }
 }
 
-pub fn Record.new(version: Version) -> Record { Record { version, entries: [] } }
+pub fn Record.new(version: Version) -> Record {
+  // In a new record, nothing is taken.
+  claim every tag: Tag { result.get(tag) is none }
+
+  Record { version, entries: [] }
+}
 
 // Returns none if nothing is stored under this tag.
 pub fn Record.get(self, tag: Tag) -> [u8]? {

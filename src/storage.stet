@@ -18,6 +18,11 @@ pub fn load(path: Path) -> Record {
     any io.read(from, _) returned file { from == path and records.is_file_of(file, result) }
   }
 
+  // A sound file is never refused, whichever version saved it.
+  claim every io.read(_, _) returned file {
+    if records.decode(file) returns _ { succeeds }
+  }
+
   records.decode(io.read(path))
 }
 
