@@ -59,3 +59,10 @@ test "any sound schema is accepted, in order" (version: Version, spellings: Map<
   expect schema.fields.keys() == spellings.map((tag, _) => "field{tag}")
   expect schema.fields.values() == spellings.map((tag, each) => Field { tag, kind: each.kind })
 }
+
+test "a comment that ends in a lone CR doesn't swallow the next field" {
+  expect parse("version 1\n2 waist length cm # girth\r3 sleeve adjustment cm\n") fails BadSchema {
+    line_number: 2,
+    ..,
+  }
+}
