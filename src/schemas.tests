@@ -66,3 +66,34 @@ test "a comment that ends in a lone CR doesn't swallow the next field" {
     ..,
   }
 }
+
+// Everything that Unicode counts as the end of a line, and that an editor may show as one.
+table Ending    | written: Str {
+  lf            | "\n"
+  cr_lf         | "\r\n"
+  doubled_cr_lf | "\r\r\n"
+  cr            | "\r"
+  vertical_tab  | "\u{b}"
+  form_feed     | "\u{c}"
+  next_line     | "\u{85}"
+  line          | "\u{2028}"
+  paragraph     | "\u{2029}"
+}
+
+data Layout { has_comment: Bool, ending: Ending }
+
+fn Layout.text(self) -> Text {
+  "{if @has_comment { " # a note" } else { "" }}{@ending.written}"
+}
+
+test "however its lines end, a schema has every field or is refused" (layouts: List<Layout>) {
+  // Each layout ends one line, and a field follows it.
+  var text = "version 1"
+  for tag, layout in layouts { text.add("{layout.text()}{tag} field{tag} text") }
+  schema = parse(text) catch _ {
+    expect layouts.any(layout => not layout.ending.written.ends_with("\n"))
+    return
+  }
+
+  expect schema.fields.size == layouts.size
+}
