@@ -30,5 +30,6 @@
 - A record remembers the version that last saved it. That's shown, and decides nothing.
 - A damaged file isn't repaired or partly shown. Restore it, or remove it and save a new one.
 - After exit code 4, a save or an edit may have been made in full. It's safe to run it again.
+- A schema's lines end with LF or CR LF. Any other line break inside one is refused, even in a comment.
 - A field's name can't begin with `-`, or contain `=`, `#`, a space or a control character.
 - `show` writes a text as a JSON string, in which control characters and direction marks are escaped.

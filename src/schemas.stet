@@ -22,6 +22,7 @@ pub type Schema {
 
 pub table Mistake | message: Str {
   no_version      | "a schema begins with `version N`, where N is from 0 to 4294967295"
+  bad_line_ending | "a line has to end with LF or CR LF"
   not_a_field     | "expected a field, such as `2 waist length cm`"
   bad_tag         | "a tag is a number from 0 to 4294967295"
   bad_name        | "a name can't begin with - or contain = or a control character"
@@ -58,6 +59,11 @@ pub fn parse(text: Str) -> Schema fails BadSchema {
       words_in(earlier).size == 0 or (found is some(schema) and follows(schema, words_in(earlier)))
     }
 
+    // An editor may show a new line here, which would be lost if it came after a #.
+    if line.trim().chars.any(char => is_line_break(char)) {
+      fail BadSchema { line_number: index + 1, mistake: :bad_line_ending }
+    }
+
     words = line.cut('#').0.words().list()
     if words.is_empty() { continue }
     {
@@ -68,6 +74,10 @@ pub fn parse(text: Str) -> Schema fails BadSchema {
   }
 
   found else fail BadSchema { line_number: 1, mistake: :no_version }
+}
+
+fn is_line_break(char: Char) -> Bool {
+  char is '\r' | '\u{b}' | '\u{c}' | '\u{85}' | '\u{2028}' | '\u{2029}'
 }
 
 fn parse_heading(words: [Str]) -> Schema fails Mistake {

@@ -63,7 +63,7 @@ test "any sound schema is accepted, in order" (version: Version, spellings: Map<
 test "a comment that ends in a lone CR doesn't swallow the next field" {
   expect parse("version 1\n2 waist length cm # girth\r3 sleeve adjustment cm\n") fails BadSchema {
     line_number: 2,
-    ..,
+    mistake: :bad_line_ending,
   }
 }
 
