@@ -34,6 +34,7 @@ test "each mistake is reported with its line" {
   expect mistake_in("2 -waist text") == :bad_name
   expect mistake_in("2 a=b text") == :bad_name
   expect mistake_in("2 a\u{1b}b text") == :bad_name
+  expect mistake_in("2 client\u{a0} text") == :bad_name
   expect mistake_in("2 waist length") == :bad_kind
   expect mistake_in("2 waist text cm") == :bad_kind
   expect mistake_in("2 waist length ft") == :bad_unit
