@@ -1,3 +1,5 @@
+import unicode
+
 test "fields keep their order, and comments and blank lines are skipped" {
   schema = parse("\u{feff}# Suits\r\nversion 2\r\n\r\n9 ärmel\tadjustment in # cuff\n1 client text")
   expect schema.version == 2
@@ -40,6 +42,21 @@ test "each mistake is reported with its line" {
   expect mistake_in("2 waist length ft") == :bad_unit
   expect mistake_in("01 waist text") == :repeated_tag
   expect mistake_in("2 client text") == :repeated_name
+}
+
+// Unicode's categories, and not the program's own list, say what each character is.
+test "a name can have letters, marks and digits of any script, and no space or control" {
+  zero_width_spaces = "\u{200b}\u{2060}\u{feff}".char_list()
+  var misjudged = List<Text>()
+  for code in 0..=0x10ffff {
+    char = Char.of(u32(code)) else continue
+    category = unicode.category(char).label
+    is_banned = category[0] == 'Z' or category == "Cc" or zero_width_spaces.has(char)
+    if not is_banned and category[0] is not 'L' | 'M' | 'N' { continue }
+    if is_banned == (mistake_in("2 a{char}b text") is none) { misjudged.push(code.hex(4)) }
+  }
+
+  expect misjudged == []
 }
 
 table Spelling  | words: Str      | kind: Kind {
