@@ -31,5 +31,6 @@
 - A damaged file isn't repaired or partly shown. Restore it, or remove it and save a new one.
 - After exit code 4, a save or an edit may have been made in full. It's safe to run it again.
 - A schema's lines end with LF or CR LF. Any other line break inside one is refused, even in a comment.
-- A field's name can't begin with `-`, or contain `=`, `#`, a space or a control character.
+- A field's name can't begin with `-`, or contain `=`, `#`, a control character, a direction mark or
+  a space, even a no-break or zero-width one.
 - `show` writes a text as a JSON string, in which control characters and direction marks are escaped.

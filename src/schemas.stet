@@ -25,7 +25,7 @@ pub table Mistake | message: Str {
   bad_line_ending | "a line has to end with LF or CR LF"
   not_a_field     | "expected a field, such as `2 waist length cm`"
   bad_tag         | "a tag is a number from 0 to 4294967295"
-  bad_name        | "a name can't begin with - or contain = or a control character"
+  bad_name        | "a name can't begin with - or contain =, a space of any kind or a control character"
   bad_kind        | "a kind is `text`, `length UNIT` or `adjustment UNIT`"
   bad_unit        | "a unit is mm, cm or in"
   repeated_tag    | "another field has this tag"
@@ -116,9 +116,15 @@ fn Schema.declare(edit self, words: [Str]) fails Mistake {
   @names[tag] = name
 }
 
-// A name has to work as NAME=VALUE on a command line.
+// A name has to work as NAME=VALUE on a command line, typed as it's shown.
 fn is_name(word: Str) -> Bool {
-  not word.starts_with("-") and not word.chars.any(char => char == '=' or char.is_unsafe_to_print())
+  not word.starts_with("-")
+    and not word.chars.any(char => char == '=' or is_blank(char) or char.is_unsafe_to_print())
+}
+
+// Unicode doesn't count the spaces that have no width as white space.
+fn is_blank(char: Char) -> Bool {
+  char.is_space() or char is '\u{200b}' | '\u{2060}' | '\u{feff}'
 }
 
 fn parse_kind(words: [Str]) -> Kind fails Mistake {
