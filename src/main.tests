@@ -71,6 +71,13 @@ test "a bad schema, a missing record and a damaged one are told apart" with scen
   })
 }
 
+test "a save that finds a damaged record says so" with scenarios {
+  with_tool(() => {
+    write_file("ada", "FIT1")
+    refuse("save v1 ada waist=80", 3, "ada is damaged: it has been cut short or added to")
+  })
+}
+
 test "an older version edits a newer record, and loses nothing" with scenarios {
   with_tool(() => {
     succeed("save v2 ada waist=82.5 hem=0 notes=cuffs")
