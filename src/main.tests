@@ -78,6 +78,33 @@ test "a save that finds a damaged record says so" with scenarios {
   })
 }
 
+type Harm = emptied | cut_short | added_to | changed | malformed
+
+fn Harm.done_to(self, file: [u8]) -> List<u8> {
+  match self {
+    :emptied => []
+    :cut_short => copy file[..file.size - 1]
+    :added_to => concat([file, "\n"])
+    :changed => concat([file[..file.size - 1], "x"])
+    :malformed => envelope.seal(file)
+  }
+}
+
+test "every command reports every kind of damage, and leaves the file as it is" with scenarios {
+  harm = each(Harm.all)
+  with_tool(() => {
+    succeed("save v1 ada waist=80")
+    damaged = harm.done_to(read_file_bytes("ada") else panic("it was just saved"))
+    write_file("ada", damaged)
+    for command in ["show v1 ada", "edit v1 ada waist=81", "save v1 ada waist=80"] {
+      result = run_command(command)
+      expect result.exit_code == 3 and result.stdout == ""
+      expect result.stderr.starts_with("fitting: ada is damaged: ")
+      expect read_file_bytes("ada") == damaged
+    }
+  })
+}
+
 test "an older version edits a newer record, and loses nothing" with scenarios {
   with_tool(() => {
     succeed("save v2 ada waist=82.5 hem=0 notes=cuffs")

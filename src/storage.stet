@@ -53,6 +53,9 @@ fn created_file(existing: [u8]?, file: [u8]) -> List<u8> {
   claim succeeds == (existing is none or existing == file)
   claim if succeeds { result == file }
 
+  // Nobody is told that a record is there when all that's there is a damaged file.
+  claim if fails AlreadyExists(_) { existing is some(bytes) and records.decode(bytes) returns _ }
+
   if existing is some(bytes) and bytes != file { fail AlreadyExists {} }
   copy file
 }
