@@ -25,7 +25,7 @@ none. `show` lists a stored tag that the schema doesn't have by its number, as `
 
 | Exit code | Meaning |
 |-|-|
-| 1 | Refused: an unknown field, a bad value, a value that has to be kept, or a file that exists |
+| 1 | Refused: an unknown field, a bad value, a value that has to be kept, or a record that exists |
 | 2 | A mistake in the command line, or a schema that's wrong or can't be read |
 | 3 | The record is damaged |
 | 4 | The record is missing, or reading or writing failed |
@@ -74,7 +74,7 @@ Proved for every input, given the standard library's own claims:
 - `save` and `edit` apply just the changes in their arguments, under the schema and to the file that
   they name, in one call of the standard library's atomic update. Nothing else writes a file.
 - `save` starts from a record with nothing taken, and never replaces different bytes. `edit` replaces
-  only a sound record.
+  only a sound record, and `save` says that a record already exists only of a sound one.
 - A `save`, `edit` or `show` that fails doesn't end with exit code 0.
 
 **Showing**

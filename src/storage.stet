@@ -56,7 +56,11 @@ fn created_file(existing: [u8]?, file: [u8]) -> List<u8> {
   // Nobody is told that a record is there when all that's there is a damaged file.
   claim if fails AlreadyExists(_) { existing is some(bytes) and records.decode(bytes) returns _ }
 
-  if existing is some(bytes) and bytes != file { fail AlreadyExists {} }
+  if existing is some(bytes) and bytes != file {
+    _ = records.decode(bytes)  // This fails if the file is damaged.
+    fail AlreadyExists {}
+  }
+
   copy file
 }
 

@@ -38,7 +38,7 @@ test "a damaged file, even an empty one, is left as it is" {
   Fs.files["ada"] = damaged
   expect load("ada") fails envelope.Damage(_)
   expect update("ada", schema(), waist("81")) fails envelope.Damage(_)
-  expect create("ada", schema(), waist("80")) fails AlreadyExists {}
+  expect create("ada", schema(), waist("80")) fails envelope.Damage(_)
   expect io.read("ada") == damaged
 }
 
