@@ -1,0 +1,32 @@
+#!/usr/bin/env python3
+"""Checks that a command's time grows with its input, and not with the square of it."""
+import os
+import resource
+import struct
+import subprocess
+import zlib
+from pathlib import Path
+
+PROGRAM = os.environ["PROGRAM"]
+FIELDS = range(20_000)
+Path("schema").write_text("version 1\n" + "".join(f"{tag} f{tag} adjustment cm\n" for tag in FIELDS))
+
+
+def cpu_seconds(command, *values):
+    before = resource.getrusage(resource.RUSAGE_CHILDREN)
+    arguments = [PROGRAM, command, "schema", "ada", *values]
+    subprocess.run(arguments, stdout=subprocess.DEVNULL, check=True, timeout=120)
+    after = resource.getrusage(resource.RUSAGE_CHILDREN)
+    return after.ru_utime + after.ru_stime - before.ru_utime - before.ru_stime
+
+
+def write_record(tags):
+    body = struct.pack(">IQ", 2, len(tags)) + b"".join(struct.pack(">IQ", tag, 0) for tag in tags)
+    Path("ada").write_bytes(b"FIT1" + struct.pack(">QI", len(body), zlib.crc32(body)) + body)
+
+
+# The allowance comes from this machine's speed, so that a slow one passes too.
+write_record(range(100_000, 300_000))
+allowance = 10 * cpu_seconds("show")
+spent = cpu_seconds("edit", *(f"f{tag}=0" for tag in FIELDS))
+assert spent < allowance, f"edit took {spent:.1f} s, and is allowed {allowance:.1f} s"
