@@ -1,6 +1,6 @@
 // Reads and edits a record as one version of the schema sees it.
 import ./kinds { BadValue }
-import ./record as records { Record, Tag }
+import ./record as records { Record, Tag, Update }
 import ./schemas { Field, Schema }
 import ./values { Value }
 
@@ -58,20 +58,33 @@ pub fn changed(schema: Schema, before: Record, changes: Changes) -> Record fails
 
   claim if succeeds { result.version == schema.version }
 
-  var after = copy before
-  after.version = schema.version
+  var updates = Map<Tag, Update>()
   for name, change in changes {
+    invariant every tag, _ in updates {
+      recognizes(schema, before, tag) and is_named(schema, changes, tag)
+    }
+
+    invariant every done, asked in changes {
+      _rest.has(done)
+        or (schema.fields.get(done) is some(known)
+          and updates.get(known.tag) is some(update)
+          and carries_out(update, known, asked))
+    }
+
     field = schema.fields.get(name) else fail Refusal { name, reason: :no_such_field }
     if read(before, field) is :unrecognized { fail Refusal { name, reason: :holds_unrecognized } }
     match change {
-      :clear => after.remove(field.tag)
+      :clear => updates[field.tag] = :remove
       :set(typed) => {
         value = field.kind.parse(typed) catch bad { fail Refusal { name, reason: :bad_value(bad) } }
-        after.put(field.tag, values.encode(value))
+        updates[field.tag] = :put(values.encode(value))
       }
     }
   }
 
+  var after = copy before
+  after.version = schema.version
+  after.apply(updates)
   after
 }
 
@@ -90,6 +103,16 @@ spec fn recognizes(schema: Schema, record: Record, tag: Tag) -> Bool {
 
 spec fn is_named(schema: Schema, changes: Changes, tag: Tag) -> Bool {
   schema.names.get(tag) is some(name) and changes.has(name)
+}
+
+spec fn carries_out(update: Update, field: Field, change: Change) -> Bool {
+  match change {
+    :clear => update is :remove
+    :set(typed) => update is :put(bytes)
+      and field.kind.parse(typed) returns value
+      and values.encode(value) returns _
+      and bytes == values.encode(value)
+  }
 }
 
 spec fn shows(reading: Reading, field: Field, change: Change) -> Bool {

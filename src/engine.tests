@@ -1,3 +1,5 @@
+import ./helpers { record_of }
+
 const older = "version 1\n1 waist length cm\n2 sleeve adjustment cm\n3 hem adjustment cm"
 const newer = "version 2\n1 girth length in\n2 sleeve adjustment cm\n3 hem text\n4 notes text"
 
@@ -27,8 +29,7 @@ test "a field that's renamed or given another unit keeps its value and its unit"
 }
 
 test "any bytes under an unknown tag survive an edit" (bytes: List<u8>) {
-  var record = Record.new(7)
-  record.put(99, bytes)
+  record = record_of(7, [(99, bytes)])
   edited = after(older, record, "waist", each(Change.clear, Change.set("80")))
   expect edited.get(99) == bytes
   expect edited.version == 1

@@ -18,6 +18,9 @@ pub data Entry { tag: Tag, value: List<u8> }
 pub type Record { pub version: Version, pub readonly entries: List<Entry> }
   claim are_in_order(@entries)
 
+pub type Update = put(List<u8>) | remove
+pub type Updates = Map<Tag, Update>
+
 // The envelope is sound, but what's in it isn't a record.
 pub data Malformed {}
 
@@ -45,26 +48,39 @@ pub fn Record.get(self, tag: Tag) -> [u8]? {
   if entry.tag == tag { entry.value } else { none }
 }
 
-pub fn Record.put(edit self, tag: Tag, take value: List<u8>) {
-  claim @get(tag) == old value
-  claim every other: Tag { other == tag or @get(other) == (old self).get(other) }
-  claim @version == old @version
-
-  at = position(@entries, tag)
-  if at < @entries.size and @entries[at].tag == tag {
-    @entries[at].value = value
-  } else {
-    @entries.insert(at, Entry { tag, value })
+// Makes all of the updates at once, since making each in place would move the rest of the entries.
+pub fn Record.apply(edit self, updates: Updates) {
+  claim every tag: Tag {
+    match updates.get(tag) {
+      some(:put(value)) => @get(tag) == value
+      some(:remove) => @get(tag) is none
+      none => @get(tag) == (old self).get(tag)
+    }
   }
-}
 
-pub fn Record.remove(edit self, tag: Tag) {
-  claim @get(tag) is none
-  claim every other: Tag { other == tag or @get(other) == (old self).get(other) }
   claim @version == old @version
 
-  at = position(@entries, tag)
-  if at < @entries.size and @entries[at].tag == tag { _ = @entries.remove(at) }
+  @entries.retain(entry => not updates.has(entry.tag))
+  for tag, update in updates {
+    invariant @entries.all_distinct(entry => entry.tag)
+    invariant every entry in @entries {
+      not _rest.has(entry.tag) and match updates.get(entry.tag) {
+        some(done) => done is :put(value) and value == entry.value
+        none => (old self).get(entry.tag) == entry.value
+      }
+    }
+
+    invariant every entry in old @entries { updates.has(entry.tag) or @entries.has(entry) }
+    invariant every other, done in updates {
+      _rest.has(other) or done is :remove or any entry in @entries { entry.tag == other }
+    }
+
+    if update is :put(value) { @entries.push(Entry { tag, value }) }
+  }
+
+  spec unsorted = @entries
+  @entries.sort_by_int(entry => entry.tag)
+  proof permutation_distinct(@entries, unsorted, entry => entry.tag)
 }
 
 // Returns where the entry with this tag is, or where it would go.

@@ -1,9 +1,6 @@
-fn sample() -> Record {
-  var record = Record.new(3)
-  record.put(258, ['h', 'i'])
-  record.put(1, [])
-  record
-}
+import ./helpers { record_of }
+
+fn sample() -> Record { record_of(3, [(258, ['h', 'i']), (1, [])]) }
 
 const header: List<u8> = [0, 0, 0, 3, 0, 0, 0, 0, 0, 0, 0, 2]
 const first: List<u8> = [0, 0, 0, 1, 0, 0, 0, 0, 0, 0, 0, 0]

@@ -1,3 +1,4 @@
+import ./helpers { record_of }
 import ./values
 
 test "each reading has its own words" {
@@ -28,10 +29,8 @@ test "a number is written as the standard library writes it" (amount: Amount) {
 }
 
 test "fields come in the schema's order, and then the unknown tags" {
-  var record = Record.new(5)
-  record.put(1, values.encode(:text("Ada\nhem 0 cm\u{1b}[2J\u{9b}")))
-  record.put(2, [0xff])
-  record.put(3, [])
+  client = values.encode(:text("Ada\nhem 0 cm\u{1b}[2J\u{9b}"))
+  record = record_of(5, [(1, client), (2, [0xff]), (3, [])])
   schema = schemas.parse("version 1\n4 hem adjustment cm\n3 hip length cm\n1 client text")
   expect text(schema, record).lines() == [
     "Saved under version 5, shown under version 1",
@@ -44,8 +43,7 @@ test "fields come in the schema's order, and then the unknown tags" {
 
 // Reads a text back from the report, as a program that was given only the report would.
 fn shown_text(saved: Str) -> Text? {
-  var record = Record.new(1)
-  record.put(1, values.encode(:text(saved)))
+  record = record_of(1, [(1, values.encode(:text(saved)))])
   [_, line] = text(schemas.parse("version 1\n1 notes text"), record).lines() else return none
   expect not line.chars.any(char => char.is_unsafe_to_print())
   json.unquote(try line.strip_prefix("notes  "))
