@@ -75,6 +75,9 @@ Proved for every input, given the standard library's own claims:
   they name, in one call of the standard library's atomic update. Nothing else writes a file.
 - `save` starts from a record with nothing taken, and never replaces different bytes. `edit` replaces
   only a sound record, and `save` says that a record already exists only of a sound one.
+- No command refuses a record for the version that saved it. Once its arguments and schema are
+  accepted, it fails only for a refused change, a damaged or missing record, a different record in
+  the way of `save`, or a failure to read or write.
 - A `save`, `edit` or `show` that fails doesn't end with exit code 0.
 
 **Showing**

@@ -104,6 +104,19 @@ fn execute(command: Command) {
     }
   }
 
+  // It adds no refusal of its own, as for a record's version, unless an edit names no field.
+  claim if fails {
+    load_schema failed
+      or parse_changes failed
+      or storage.create failed
+      or storage.update failed
+      or storage.load failed
+      or io.with_stdout failed
+      or (command is :change(_, _, values, clearing)
+        and values.is_empty()
+        and clearing.clear.is_empty())
+  }
+
   match command {
     :save(schema, record, values) =>
       storage.create(record.path(), load_schema(schema), parse_changes(values, []))
@@ -124,6 +137,10 @@ fn load_schema(file: cli.File) -> Schema {
     any io.read_text(path, _) returned text {
       path == file.path() and schemas.parse(text) returns parsed and identical(parsed, result)
     }
+  }
+
+  claim every io.read_text(_, _) returned text {
+    if schemas.parse(text) returns _ { succeeds }
   }
 
   text = io.read_text(file.path()) catch e { fail bad_usage(e.unquoted()) }

@@ -123,6 +123,22 @@ test "an older version edits a newer record, and loses nothing" with scenarios {
   })
 }
 
+test "any version can show and edit what any other saved" (writer: u32, reader: u32)
+    with scenarios {
+  with_tool(() => {
+    write_file("writer", "version {writer}\n1 hem adjustment cm")
+    write_file("reader", "version {reader}\n2 cuff adjustment cm")
+    succeed("save writer ada hem=0")
+    expect shown("reader ada")[0] == "Saved under version {writer}, shown under version {reader}"
+    succeed("edit reader ada cuff=1")
+    expect shown("writer ada") == [
+      "Saved under version {reader}, shown under version {writer}",
+      "hem  0 cm (checked, no change)",
+      "#2   not recognized by this version (kept)",
+    ]
+  })
+}
+
 test "an edit that's refused changes nothing" with scenarios {
   with_tool(() => {
     refuse("edit v1 ada waist=80", 4, "ada: no such file or folder")

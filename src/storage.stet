@@ -32,7 +32,7 @@ pub fn create(path: Path, schema: Schema, changes: Changes) {
   claim never uses files except [io.update]
   claim io.update.calls.size <= 1
   claim before io.update(target, _, _, _) { target == path }
-  claim if succeeds { io.update returned _ }
+  claim succeeds == (io.update returned _)
 
   // What's saved is the engine's edit of an empty record.
   claim before created_file(_, file) {
@@ -40,9 +40,15 @@ pub fn create(path: Path, schema: Schema, changes: Changes) {
       and records.is_file_of(file, record)
   }
 
+  // Nothing but the engine, the disk or a file that's in the way can stop it.
+  claim if engine.changed(schema, Record.new(schema.version), changes) returns _ {
+    io.update called
+  }
+
   file = records.encode(engine.changed(schema, Record.new(schema.version), changes))
   io.update(path, existing => {
     claim if succeeds { result == created_file(existing, file) }
+    claim if created_file(existing, file) returns _ { succeeds }
 
     created_file(existing, file)
   })
@@ -67,14 +73,16 @@ fn created_file(existing: [u8]?, file: [u8]) -> List<u8> {
 pub fn update(path: Path, schema: Schema, changes: Changes) {
   // The record is read and replaced in one turn, so no other edit can come in between.
   claim never uses files except [io.update]
-  claim io.update.calls.size <= 1
+  claim io.update.calls.size == 1
   claim before io.update(target, _, _, _) { target == path }
-  claim if succeeds { io.update returned _ }
+  claim succeeds == (io.update returned _)
 
   io.update(path, existing => {
     claim if succeeds {
       existing is some(file) and result == edited_file(file, schema, changes)
     }
+
+    claim if existing is some(file) and edited_file(file, schema, changes) returns _ { succeeds }
 
     edited_file(existing else fail io.error(path, :missing), schema, changes)
   })
