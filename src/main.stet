@@ -45,6 +45,7 @@ fn main() -> u8 {
   claim cli.read<Command> called and execute.calls.size <= 1
   claim after cli.read<Command>(_, _, _, _, _) returned command { execute(command) called }
   claim if result == 0 { execute never failed }
+  claim if result == 0 { execute returned _ or cli.report returned 0 }
 
   command = cli.read<Command>("fitting") catch e { return cli.report(e) }
   run(command) catch failure {

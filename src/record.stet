@@ -33,6 +33,7 @@ pub spec fn are_in_order(entries: [Entry]) -> Bool {
 pub fn Record.new(version: Version) -> Record {
   // In a new record, nothing is taken.
   claim every tag: Tag { result.get(tag) is none }
+  claim result.version == version
 
   Record { version, entries: [] }
 }

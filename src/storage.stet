@@ -19,6 +19,7 @@ pub fn load(path: Path) -> Record {
   }
 
   // A sound file is never refused, whichever version saved it.
+  claim io.read called
   claim every io.read(_, _) returned file {
     if records.decode(file) returns _ { succeeds }
   }
