@@ -8,6 +8,13 @@
   nothing can tell the two apart. So a schema must never give an old tag to a new field.
 - **Do several computers edit one file at the same moment, over a network?** This assumes not.
   Edits on one computer take turns. Across computers, that depends on the shared disk's locks.
+- **Are records edited on a FAT or exFAT disk, such as a USB stick?** This assumes not. Those have no
+  journal, so a power cut during a save can lose the record. Keeping a second copy would cover that.
+- **May two fields have names that only look alike?** They may here. Names are compared byte by byte,
+  so `ä` typed as one character isn't `ä` typed as two. They could be compared in a normal form.
+- **May a record's file name contain `=`?** It may here. So if the name is left out, as in
+  `save v1 waist=80 sleeve=0`, that makes a file called `waist=80` with no waist in it. Refusing such
+  a name would catch the slip, but would shut out any records that already have one.
 
 ## Rules that must always hold
 1. Any version of the schema can open a record that any other version wrote.
@@ -27,6 +34,8 @@
 - If a field's tag holds a value of another kind, the field is shown as not recognized, and can't be
   set or cleared. The record's other fields can still be edited.
 - Repeating a `save` succeeds if the file already holds exactly that record.
+- A `save` or an `edit` waits for another of the same record to finish, with no time limit.
+- An edit follows a symbolic link. Through a hard link, the record's other names keep the old one.
 - A record remembers the version that last saved it. That's shown, and decides nothing.
 - A damaged file isn't repaired or partly shown. Restore it, or remove it and save a new one.
 - After exit code 4, a save or an edit may have been made in full. It's safe to run it again.

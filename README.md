@@ -64,7 +64,7 @@ Proved for every input, given the standard library's own claims:
 
 **Saving and editing**
 - If a schema is accepted, each field has the tag, kind and unit that its line gives it, no line is
-  passed over, and no two fields share a tag.
+  passed over, and no two fields share a tag. A line here is what ends with LF or CR LF.
 - A typed number is stored with exactly its amount, in its field's unit, and a text with the bytes
   that were typed. Every value that the field can hold is accepted, and an empty one never is.
 - The engine's edit keeps the bytes of every value that the schema doesn't recognize, and of every
@@ -94,11 +94,12 @@ Only tested:
   at every file operation, and the built program is also killed during real saves.
 - That commands which run at once lose nothing. This and the last rest on the atomic update.
 - Lining up the rows, and escaping what isn't safe to print so that a text can still be read back.
-- That a sound schema is accepted and keeps its order, which names it allows, and that `mm`, `cm`
-  and `in` stand for the right units.
+- That a sound schema is accepted and keeps its order, which names it allows, that other line breaks
+  can't hide a field, and that `mm`, `cm` and `in` stand for the right units.
 - Splitting the command line into a command and its arguments, that a sound one is accepted, and
   each failure's message and exit code.
 - That the bytes are those described above. A second encoder checks a 24 MB record.
+- That changing 20,000 fields of a large record takes at most ten times as long as showing it.
 
 A model of three versions also tests the commands from end to end. It has every kind and unit, and
 fields that are added, dropped, reordered, renamed or given another unit or kind.
