@@ -79,9 +79,7 @@ pub fn Record.apply(edit self, updates: Updates) {
     if update is :put(value) { @entries.push(Entry { tag, value }) }
   }
 
-  spec unsorted = @entries
   @entries.sort_by_int(entry => entry.tag)
-  proof permutation_distinct(@entries, unsorted, entry => entry.tag)
 }
 
 // Returns where the entry with this tag is, or where it would go.

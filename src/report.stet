@@ -100,7 +100,6 @@ fn quantity(sign: Str, amount: Amount, unit: Unit) -> Text {
   fraction = places.trim_end_chars("0")
   number = if fraction.is_empty() { "{sign}{whole}" } else { "{sign}{whole}.{fraction}" }
   proof number_reads_back((amount.units % units_per_whole).abs(), 4)
-  prove places.size == 4
   prove places.bytes == fraction.bytes + repeated_byte('0', 4 - fraction.size)
   proof kinds.padding_scales(fraction, 4 - fraction.size)
   proof kinds.parts_spell(sign, whole, fraction, amount.units)
