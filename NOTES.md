@@ -35,7 +35,7 @@
   set or cleared. The record's other fields can still be edited.
 - Repeating a `save` succeeds if the file already holds exactly that record.
 - A `save` or an `edit` waits for another of the same record to finish, with no time limit.
-- An edit follows a symbolic link. Through a hard link, the record's other names keep the old one.
+- An edit follows a symbolic link. It breaks a hard link, whose other names keep the old record.
 - A record remembers the version that last saved it. That's shown, and decides nothing.
 - A damaged file isn't repaired or partly shown. Restore it, or remove it and save a new one.
 - After exit code 4, a save or an edit may have been made in full. It's safe to run it again.
