@@ -1,17 +1,6 @@
 # Notes
 
 ## Open questions
-- **May `save` replace a record that exists?** It doesn't here. Replacing one would drop the fields
-  that the schema doesn't know, and merging might mix two clients. `edit` changes a record.
-- **What if two versions give one tag different meanings?** If their kinds differ, each version
-  treats the other's value as unrecognized. If the kinds agree, it looks like a renamed field, and
-  nothing can tell the two apart. So a schema must never give an old tag to a new field.
-- **Do several computers edit one file at the same moment, over a network?** This assumes not.
-  Edits on one computer take turns. Across computers, that depends on the shared disk's locks.
-- **Are records edited on a FAT or exFAT disk, such as a USB stick?** This assumes not. Those have no
-  journal, so a power cut during a save can lose the record. Keeping a second copy would cover that.
-- **May two fields have names that only look alike?** They may here. Names are compared byte by byte,
-  so `ä` typed as one character isn't `ä` typed as two. They could be compared in a normal form.
 - **May a record's file name contain `=`?** It may here. So if the name is left out, as in
   `save v1 waist=80 sleeve=0`, that makes a file called `waist=80` with no waist in it. Refusing such
   a name would catch the slip, but would shut out any records that already have one.
@@ -22,15 +11,22 @@
    byte for byte.
 3. What I save is what I get back. "Checked, nothing to change" never turns into "not taken", or
    the other way round.
-4. If a save is cut off, I have the whole old record or the whole new one.
+4. If a save is cut off, I have the whole old record or the whole new one. The exception is a FAT or
+   exFAT disk, where a power cut during a save can lose the record.
 5. A damaged file is reported. It's never shown as measurements, and never saved over.
-6. When two edits run at once, neither is lost.
+6. When two edits run at once, neither is lost. If they're on different computers, that depends on
+   the shared disk's locks.
+7. `save` never replaces a different record.
 
 ## Other rules
 - An empty value, as in `waist=`, is refused, since it could mean zero or not taken.
 - A number is never rounded. One with a fifth decimal place, an exponent, a comma or a unit is
   refused. So is one beyond about 9.2 × 10^14, or text that isn't UTF-8.
 - A command can name a field only once, and `edit` has to name at least one.
+- A tag is a field's identity, so a field may be renamed. Giving an old tag to a new field of the
+  same kind looks just like that, and can't be detected.
+- Names are compared byte by byte, even if they look alike. `ä` typed as one character isn't `ä`
+  typed as two.
 - If a field's tag holds a value of another kind, the field is shown as not recognized, and can't be
   set or cleared. The record's other fields can still be edited.
 - Repeating a `save` succeeds if the file already holds exactly that record.

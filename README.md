@@ -2,6 +2,12 @@
 Keeps a tailor's fitting measurements, one record to a file. Older and newer versions of a schema
 can open and edit each other's records, and a crash never leaves half of a save.
 
+Before you choose where to keep your records, know that the disk matters in two ways:
+- **On a FAT or exFAT disk, as many USB sticks are, a power cut during a save or an edit can lose
+  the record.**
+- **Edits of one file from several computers at once depend on the shared disk's locks.** If those
+  don't work between the computers, an edit can be lost. Edits on one computer take turns.
+
 Build it with `stet release -o out/fitting`, and put out/ on your PATH. Then:
 
     printf 'version 1\n1 client text\n2 waist length cm\n3 sleeve adjustment cm\n' > v1.schema
