@@ -1,6 +1,7 @@
 // These tests run the real main on a simulated machine.
 import server/scenarios {
-  CommandResult, check_all_or_nothing, check_concurrent, read_file_bytes, run_command, write_file,
+  CommandResult, check_all_or_nothing, check_concurrent, main_host, read_file_bytes, run_command,
+  write_file,
 }
 
 const v1 = "version 1\n1 waist length cm\n2 sleeve adjustment cm\n"
@@ -171,6 +172,40 @@ test "a reader that goes away ends show quietly" with scenarios {
     process = scenarios.start_command("show v1 ada")
     process.close_output()
     expect process.wait_for_exit(1m) == 141
+  })
+}
+
+// ## A record that was left out
+
+const with_client = "version 1\n1 client text\n2 waist length cm\n3 sleeve adjustment cm\n"
+
+// Expects to be told that `argument` isn't a record, with no change to the disk even tried.
+fn refuse_as_left_out(arguments: Str, argument: Str) {
+  changes_before = main_host().edit_disk(disk => disk.changes_tried)
+  message = "the record's name seems to be missing. For a file of that name, write ./{argument}"
+  refuse(arguments, 2, "{argument}: {message}")
+  expect main_host().edit_disk(disk => disk.changes_tried) == changes_before
+}
+
+test "a save or an edit whose record was left out is refused" with scenarios {
+  with_tool(() => {
+    write_file("v1", with_client)
+    refuse_as_left_out("save v1 waist=80 sleeve=0", "waist=80")
+    refuse("show v1 ./waist=80", 4, "./waist=80: no such file or folder")
+    refuse_as_left_out("save v1 'clinet=c/o Ada' waist=wide", "clinet=c/o Ada")
+
+    succeed("save v1 ./waist=80 waist=71 sleeve=0")
+    refuse_as_left_out("edit v1 waist=80 sleeve=1", "waist=80")
+    succeed("edit v1 ./waist=80 client=a=b")
+    expect shown("v1 waist=80") == [
+      "Saved under version 1, shown under version 1",
+      `client  "a=b"`,
+      "waist   71 cm",
+      "sleeve  0 cm (checked, no change)",
+    ]
+
+    write_file("shop/year=2027/about.txt", "This year's clients\n")
+    succeed("save v1 shop/year=2027/ada.fit waist=71")
   })
 }
 
