@@ -90,6 +90,18 @@ fn execute(command: Command) {
 
   claim storage.create.calls.size + storage.update.calls.size <= 1
 
+  // Leaving out the record is a mistake in the command line, whatever else is wrong.
+  claim if lacks_record(command) {
+    fails Failure { outcome: :bad_usage, .. } and io.update never called
+  }
+
+  // A measurement never ends up as a file's name, unless its field's name has a slash.
+  claim before io.update(_, _, _, _) {
+    (command is :save(_, file, _) | :change(_, file, _, _)) and every name: Text, change: Change {
+      if sets(file.text(), name, change) { name.has('/') }
+    }
+  }
+
   // A command that succeeds has done its job.
   claim if succeeds {
     match command {
@@ -131,6 +143,13 @@ fn execute(command: Command) {
       io.with_stdout(print => print(text))
     }
   }
+}
+
+// What a save or an edit has in the record's place has an = with no / before it.
+spec fn lacks_record(command: Command) -> Bool {
+  (:save(_, file, _) | :change(_, file, _, _)) = command else return false
+  argument = file.text().bytes
+  any at in 0..argument.size { argument[at] == '=' and not argument[..at].has('/') }
 }
 
 fn load_schema(file: cli.File) -> Schema {

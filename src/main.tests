@@ -1,4 +1,5 @@
 // These tests run the real main on a simulated machine.
+import shlex
 import server/scenarios {
   CommandResult, check_all_or_nothing, check_concurrent, main_host, read_file_bytes, run_command,
   write_file,
@@ -206,6 +207,65 @@ test "a save or an edit whose record was left out is refused" with scenarios {
 
     write_file("shop/year=2027/about.txt", "This year's clients\n")
     succeed("save v1 shop/year=2027/ada.fit waist=71")
+  })
+}
+
+// The name of a file or a folder.
+table Part | text: Str   | has_equals: Bool {
+  plain    | "ada.fit"   | false
+  field    | "waist"     | false
+  setting  | "waist=80"  | true
+  no_field | "year=2027" | true
+  no_name  | "=80"       | true
+  no_value | "waist="    | true
+  twice    | "a=b=c"     | true
+  spaced   | "Zoë O = B" | true
+  dotted   | ".=."       | true
+  dashed   | "-a=1"      | true
+}
+
+type Parts = List<Part> where 1 <= it.size <= 3
+
+fn path_of(parts: [Part]) -> Text { parts.map(part => part.text).join("/") }
+
+type Stored = nothing | sound | damaged
+
+test "a left-out record is reported before anything else" (rest: List<Part>, stored: Stored)
+    with scenarios {
+  first = each(Part.all.filter(part => part.has_equals))
+  argument = path_of([first] + rest.first_items(2))
+  with_tool(() => {
+    match stored {
+      :nothing => {}
+      :sound => write_file(argument, records.encode(records.Record.new(1)))
+      :damaged => write_file(argument, "FIT1")
+    }
+
+    for command in ["save v1", "save v9", "edit v1", "edit v9", "edit --clear waist v1"] {
+      for values in ["", "sleeve=0", "sleeve=wide", "hem=1", "sleeve", "sleeve=0 sleeve=1"] {
+        refuse_as_left_out("{command} -- {shlex.quote(argument)} {values}", argument)
+      }
+    }
+  })
+}
+
+test "a record of any name can be saved, edited and shown" (parts: Parts) with scenarios {
+  path = path_of(parts)
+  (name, dotted) = (shlex.quote(path), shlex.quote("./{path}"))
+  with_tool(() => {
+    if parts.size > 1 {
+      write_file("{path_of(parts[..parts.size - 1])}/about.txt", "")
+    }
+
+    succeed("save v1 {if parts[0].has_equals { dotted } else { name }} waist=71")
+    succeed("edit v1 {dotted} sleeve=1")
+    succeed("edit v1 {shlex.quote("/here/{path}")} sleeve=0")
+    if not parts[0].has_equals { succeed("edit v1 {name} waist=71") }
+    expect shown("v1 -- {name}") == [
+      "Saved under version 1, shown under version 1",
+      "waist   71 cm",
+      "sleeve  0 cm (checked, no change)",
+    ]
   })
 }
 
