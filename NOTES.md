@@ -1,9 +1,7 @@
 # Notes
 
 ## Open questions
-- **May a record's file name contain `=`?** It may here. So if the name is left out, as in
-  `save v1 waist=80 sleeve=0`, that makes a file called `waist=80` with no waist in it. Refusing such
-  a name would catch the slip, but would shut out any records that already have one.
+None.
 
 ## Rules that must always hold
 1. Any version of the schema can open a record that any other version wrote.
@@ -17,11 +15,16 @@
 6. When two edits run at once, neither is lost. If they're on different computers, that depends on
    the shared disk's locks.
 7. `save` never replaces a different record.
+8. A `save` or an `edit` never takes an argument that has an `=` with no `/` before it for the
+   record. It fails, and every file is as it was.
+9. Every record that I have can be shown and edited, with `./` before its name if need be.
 
 ## Other rules
 - An empty value, as in `waist=`, is refused, since it could mean zero or not taken.
 - A number is never rounded. One with a fifth decimal place, an exponent, a comma or a unit is
   refused. So is one beyond about 9.2 × 10^14, or text that isn't UTF-8.
+- A record that seems to be left out is reported before the schema, the values or any file of that
+  name are looked at, even a damaged one.
 - A command can name a field only once, and `edit` has to name at least one.
 - A tag is a field's identity, so a field may be renamed. Giving an old tag to a new field of the
   same kind looks just like that, and can't be detected.

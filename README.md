@@ -29,6 +29,12 @@ Version 1 has never heard of the hem, but its edit kept it:
 `save` makes a new record, and won't replace a different one. `edit` makes all of its changes or
 none. `show` lists a stored tag that the schema doesn't have by its number, as `#4`.
 
+In case you forget the record's name, as in `fitting save v1.schema waist=80 sleeve=0`, `save` and
+`edit` refuse a record that has an `=` with no `/` before it. That's a mistake in the command line,
+and no file is made or changed. If it really is the name, put `./` in front, as in `./waist=80` or
+`./year=2027/ada.fit`. `shop/year=2027/ada.fit` needs none, and `show` takes any name. The rule
+doesn't catch the slip when the first field's name has a `/` in it, as in `in/seam=80`.
+
 | Exit code | Meaning |
 |-|-|
 | 1 | Refused: an unknown field, a bad value, a value that has to be kept, or a record that exists |
@@ -79,6 +85,8 @@ Proved for every input, given the standard library's own claims:
 - A field that's set reads back as what was typed, even zero, and one that's cleared as not taken.
 - `save` and `edit` apply just the changes in their arguments, under the schema and to the file that
   they name, in one call of the standard library's atomic update. Nothing else writes a file.
+- If what's in the record's place has an `=` with no `/` before it, `save` and `edit` fail and write
+  nothing. That rule refuses no other name, and never a `show`.
 - `save` starts from a record with nothing taken, and never replaces different bytes. `edit` replaces
   only a sound record, and `save` says that a record already exists only of a sound one.
 - No command refuses a record for the version that saved it. Once its arguments and schema are
@@ -104,6 +112,7 @@ Only tested:
   can't hide a field, and that `mm`, `cm` and `in` stand for the right units.
 - Splitting the command line into a command and its arguments, that a sound one is accepted, and
   each failure's message and exit code.
+- That `./` before a record's name reaches the same file.
 - That the bytes are those described above. A second encoder checks a 24 MB record.
 - That changing 20,000 fields of a large record takes at most ten times as long as showing it.
 

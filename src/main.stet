@@ -117,9 +117,11 @@ fn execute(command: Command) {
     }
   }
 
-  // It adds no refusal of its own, as for a record's version, unless an edit names no field.
+  // It adds no refusal of its own, as for a record's version, unless the record is left out or an
+  // edit names no field.
   claim if fails {
-    load_schema failed
+    lacks_record(command)
+      or load_schema failed
       or parse_changes failed
       or storage.create failed
       or storage.update failed
@@ -130,6 +132,7 @@ fn execute(command: Command) {
         and clearing.clear.is_empty())
   }
 
+  if command is :save(_, record, _) | :change(_, record, _, _) { check_record_name(record.text()) }
   match command {
     :save(schema, record, values) =>
       storage.create(record.path(), load_schema(schema), parse_changes(values, []))
@@ -150,6 +153,15 @@ spec fn lacks_record(command: Command) -> Bool {
   (:save(_, file, _) | :change(_, file, _, _)) = command else return false
   argument = file.text().bytes
   any at in 0..argument.size { argument[at] == '=' and not argument[..at].has('/') }
+}
+
+// If the record is left out, the first NAME=VALUE lands in its place.
+fn check_record_name(name: Str) {
+  (first_part, _) = name.cut('/')
+  if first_part.has('=') {
+    advice = "For a file of that name, write ./{name}"
+    fail bad_usage("{name}: the record's name seems to be missing. {advice}")
+  }
 }
 
 fn load_schema(file: cli.File) -> Schema {

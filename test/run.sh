@@ -18,3 +18,15 @@ END
 
 # A command that finishes leaves no hidden files behind.
 test "$(ls -A clients)" = ada
+
+# Nor does one whose record was left out, though ./ still reaches a record with such a name.
+cd clients
+"$PROGRAM" save ../v1 ./waist=80 waist=71
+"$PROGRAM" edit ../v1 ./waist=80 sleeve=0
+for slip in 'save ../v1 waist=81' 'edit ../v1 waist=80'; do
+  code=0
+  "$PROGRAM" $slip sleeve=1 || code=$?
+  test "$code" = 2
+done
+"$PROGRAM" show ../v1 waist=80 | grep -qx 'sleeve  0 cm (checked, no change)'
+test "$(ls -A | tr '\n' ' ')" = 'ada waist=80 '
