@@ -15,9 +15,16 @@ None.
 6. When two edits run at once, neither is lost. If they're on different computers, that depends on
    the shared disk's locks.
 7. `save` never replaces a different record.
-8. A `save` or an `edit` never takes an argument that has an `=` with no `/` before it for the
-   record. It fails, and every file is as it was.
+8. A `save`, an `edit` or a `restore` never takes an argument that has an `=` with no `/` before it
+   for the record. It fails, and every file is as it was.
 9. Every record that I have can be shown and edited, with `./` before its name if need be.
+10. Once this program has written a step, no command changes or loses it, under any schema. It always
+    gives exactly the values that the record had then.
+11. The last step is always the record as it stands, even after a crash or two edits at once.
+12. `restore` never changes a value that my version doesn't recognize, and never confuses zero with
+    not taken.
+13. The program from before there was a history can still show and edit every record, and keeps its
+    history. This one accepts all of its schemas and records, and can set a field with any tag.
 
 ## Other rules
 - An empty value, as in `waist=`, is refused, since it could mean zero or not taken.
@@ -32,13 +39,27 @@ None.
   typed as two.
 - If a field's tag holds a value of another kind, the field is shown as not recognized, and can't be
   set or cleared. The record's other fields can still be edited.
-- Repeating a `save` succeeds if the file already holds exactly that record.
-- A `save` or an `edit` waits for another of the same record to finish, with no time limit.
+- Repeating a `save` succeeds, and changes nothing, if the record has just those values and that
+  version, whatever its history and whatever date is given.
+- A `save`, an `edit` or a `restore` waits for another of the same record to finish, with no time limit.
 - An edit follows a symbolic link. It breaks a hard link, whose other names keep the old record.
-- A record remembers the version that last saved it. That's shown, and decides nothing.
-- A damaged file isn't repaired or partly shown. Restore it, or remove it and save a new one.
-- After exit code 4, a save or an edit may have been made in full. It's safe to run it again.
+- A record remembers the version that last saved it. That's shown, and decides nothing. An edit or a
+  restore that changes no value still sets it, and adds no step.
+- A damaged file isn't repaired or partly shown. `restore` can't mend it either. Get it back from a
+  backup, or remove it and save a new one.
+- After exit code 4, a save, an edit or a restore may have been made in full. It's safe to run it again.
 - A schema's lines end with LF or CR LF. Any other line break inside one is refused, even in a comment.
 - A field's name can't begin with `-`, or contain `=`, `#`, a control character, a direction mark or
   a space, even a no-break or zero-width one.
 - `show` writes a text as a JSON string, in which control characters and direction marks are escaped.
+- A value has changed if its stored bytes have. So 2.54 cm in place of 1 in is a step, and 71.0 in
+  place of 71 isn't.
+- A `save` of no values makes a step 1 with no rows.
+- What the older program has changed is written down as a step only when this one next adds a step.
+  Until then its later edits join that step, which is gone if they put every value back.
+- A step's number is a whole number in digits, which may have a sign. So 0, -1 and one of any length
+  are steps that the record doesn't have, and 1.5 is a mistake in the command line.
+- If this computer's time zone is unknown, as with a misspelled `TZ`, a `save`, an `edit` or a
+  `restore` that has no `--date` is refused with exit 2, since a step's date can't be corrected.
+- A value that isn't a whole history is kept as one that's not recognized, whatever its tag and
+  however it begins.
