@@ -1,0 +1,59 @@
+// A step is one fitting. It holds only what it changed, so the values that it left are found by
+// replaying the steps up to it. Like a record, it knows no schema and never looks inside a value.
+import time { Date }
+import ./record as records { Record, Tag, Update, Updates, Version }
+
+// A step has no date if it was made by the older program, which kept no history.
+pub data Step { date: Date?, updates: Updates }
+
+// What these steps leave under a tag. Before the first, nothing was taken.
+pub spec fn value_after(steps: [Step], tag: Tag) -> [u8]? {
+  last = steps.last() else return none
+  match last.updates.get(tag) {
+    some(:put(value)) => value
+    some(:remove) => none
+    none => value_after(steps[..steps.size - 1], tag)
+  }
+}
+
+// These steps leave exactly this record's values.
+pub spec fn lead_to(steps: [Step], record: Record) -> Bool {
+  every tag: Tag { record.get(tag) == value_after(steps, tag) }
+}
+
+pub fn replay(steps: [Step], version: Version) -> Record {
+  claim lead_to(steps, result) and result.version == version
+
+  // Applying each step by itself would go over the whole record each time.
+  var latest = Map<Tag, Update>()
+  for step in steps {
+    for tag, update in step.updates { latest[tag] = update }
+  }
+
+  var record = Record.new(version)
+  record.apply(latest)
+  record
+}
+
+// Returns the updates that turn one record's values into the other's.
+pub fn difference(before: Record, after: Record) -> Updates {
+  // There's one for each value that differs, and no others.
+  claim every tag: Tag {
+    match result.get(tag) {
+      some(:put(value)) => after.get(tag) == value and before.get(tag) != value
+      some(:remove) => after.get(tag) is none and before.get(tag) is not none
+      none => after.get(tag) == before.get(tag)
+    }
+  }
+
+  var updates = Map<Tag, Update>()
+  for entry in after.entries {
+    if before.get(entry.tag) != entry.value { updates[entry.tag] = :put(entry.value) }
+  }
+
+  for entry in before.entries {
+    if after.get(entry.tag) is none { updates[entry.tag] = :remove }
+  }
+
+  updates
+}
