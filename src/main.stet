@@ -2,6 +2,8 @@
 import cli
 import io
 import system
+import time { Date }
+import zone
 import ./engine { Change, Changes }
 import ./envelope
 import ./record as records
@@ -19,17 +21,27 @@ claim never uses files except [files.read, execute]
 // Saves, edits and shows a tailor's fitting measurements.
 type Command =
   // save a new record, from NAME=VALUE
-  | save(schema: cli.File, record: cli.File, values: List<Text>)
+  | save(schema: cli.File, record: cli.File, values: List<Text>, Dating)
   // set NAME=VALUE, or --clear NAME
-  | change(schema: cli.File, record: cli.File, values: List<Text>, Clearing)
+  | change(schema: cli.File, record: cli.File, values: List<Text>, Editing)
   | show(schema: cli.File, record: cli.File)  // print a record
 
-data Clearing {
+data Dating {
+  date: Date?,  // the step's date, if it isn't today
+}
+
+data Editing {
   clear: List<Text>,  // mark this field as not taken
+  date: Date?,        // the step's date, if it isn't today
 }
 
 Command is cli.Cli { change as "edit" }
-Clearing is cli.Cli { clear as "--clear NAME" }
+Dating is cli.Cli { date as "--date YYYY-MM-DD" }
+
+Editing is cli.Cli {
+  clear as "--clear NAME"
+  date as "--date YYYY-MM-DD"
+}
 
 table Outcome | exit_code: u8 {
   refused     | 1
@@ -56,7 +68,7 @@ fn main() -> u8 {
 }
 
 fn run(command: Command) fails Failure {
-  (:save(_, file, _) | :change(_, file, _, _) | :show(_, file)) = command
+  (:save(_, file, _, _) | :change(_, file, _, _) | :show(_, file)) = command
   execute(command) catch e {
     fail match e {
       Failure(failure) => failure
@@ -73,19 +85,21 @@ fn run(command: Command) fails Failure {
 }
 
 fn execute(command: Command) {
-  // Storage gets just the file, the schema and the changes that the command names.
-  claim before storage.create(path, schema, changes) {
-    command is :save(schema_file, file, values)
+  // Storage gets just the file, the schema, the changes and the date that the command names.
+  claim before storage.create(path, schema, changes, date) {
+    command is :save(schema_file, file, values, options)
       and path == file.path()
       and (last load_schema(schema_file) returned loaded and identical(loaded, schema))
       and are_asked_for(changes, values, [])
+      and last date_or_today(options.date) returned date
   }
 
-  claim before storage.update(path, schema, changes) {
-    command is :change(schema_file, file, values, clearing)
+  claim before storage.update(path, schema, changes, date) {
+    command is :change(schema_file, file, values, options)
       and path == file.path()
       and (last load_schema(schema_file) returned loaded and identical(loaded, schema))
-      and are_asked_for(changes, values, clearing.clear)
+      and are_asked_for(changes, values, options.clear)
+      and last date_or_today(options.date) returned date
   }
 
   claim storage.create.calls.size + storage.update.calls.size <= 1
@@ -97,21 +111,22 @@ fn execute(command: Command) {
 
   // A measurement never ends up as a file's name, unless its field's name has a slash.
   claim before io.update(_, _, _, _) {
-    (command is :save(_, file, _) | :change(_, file, _, _)) and every name: Text, change: Change {
-      if sets(file.text(), name, change) { name.has('/') }
-    }
+    (command is :save(_, file, _, _) | :change(_, file, _, _))
+      and every name: Text, change: Change {
+        if sets(file.text(), name, change) { name.has('/') }
+      }
   }
 
   // A command that succeeds has done its job.
   claim if succeeds {
     match command {
-      :save(_, _, _) => storage.create returned _
+      :save(_, _, _, _) => storage.create returned _
       :change(_, _, _, _) => storage.update returned _
       :show(schema_file, file) => any load_schema(source) returned schema {
-        any storage.load(path) returned record {
+        any storage.load(path) returned history {
           source == schema_file
             and path == file.path()
-            and io.printed() == report.text(schema, record).bytes
+            and io.printed() == report.text(schema, history.record).bytes
         }
       }
     }
@@ -123,26 +138,34 @@ fn execute(command: Command) {
     lacks_record(command)
       or load_schema failed
       or parse_changes failed
+      or date_or_today failed
       or storage.create failed
       or storage.update failed
       or storage.load failed
       or io.with_stdout failed
-      or (command is :change(_, _, values, clearing)
+      or (command is :change(_, _, values, options)
         and values.is_empty()
-        and clearing.clear.is_empty())
+        and options.clear.is_empty())
   }
 
-  if command is :save(_, record, _) | :change(_, record, _, _) { check_record_name(record.text()) }
+  if command is :save(_, record, _, _) | :change(_, record, _, _) {
+    check_record_name(record.text())
+  }
+
   match command {
-    :save(schema, record, values) =>
-      storage.create(record.path(), load_schema(schema), parse_changes(values, []))
-    :change(schema, record, values, clearing) => {
-      changes = parse_changes(values, clearing.clear)
+    :save(schema, record, values, options) => storage.create(
+      record.path(),
+      load_schema(schema),
+      parse_changes(values, []),
+      date_or_today(options.date),
+    )
+    :change(schema, record, values, options) => {
+      changes = parse_changes(values, options.clear)
       if changes.is_empty() { fail bad_usage("edit needs a NAME=VALUE or a --clear NAME") }
-      storage.update(record.path(), load_schema(schema), changes)
+      storage.update(record.path(), load_schema(schema), changes, date_or_today(options.date))
     }
     :show(schema, record) => {
-      text = report.text(load_schema(schema), storage.load(record.path()))
+      text = report.text(load_schema(schema), storage.load(record.path()).record)
       io.with_stdout(print => print(text))
     }
   }
@@ -150,7 +173,7 @@ fn execute(command: Command) {
 
 // What a save or an edit has in the record's place has an = with no / before it.
 spec fn lacks_record(command: Command) -> Bool {
-  (:save(_, file, _) | :change(_, file, _, _)) = command else return false
+  (:save(_, file, _, _) | :change(_, file, _, _)) = command else return false
   argument = file.text().bytes
   any at in 0..argument.size { argument[at] == '=' and not argument[..at].has('/') }
 }
@@ -179,6 +202,18 @@ fn load_schema(file: cli.File) -> Schema {
   schemas.parse(text) catch bad {
     fail bad_usage("{file.text()}:{bad.line_number}: {bad.mistake.message}")
   }
+}
+
+// A step's date can't be corrected, so it's never guessed from UTC.
+fn date_or_today(given: Date?) -> Date {
+  claim if given is some(date) { succeeds and result == date }
+
+  if given is some(date) { return date }
+  here = zone.local(system.time_zone()) catch _ {
+    fail bad_usage("this computer's time zone is unknown. Correct TZ, or give a --date")
+  }
+
+  here.to_local(Clock.now()).date
 }
 
 fn parse_changes(values: [Text], cleared: [Text]) -> Changes {

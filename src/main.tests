@@ -4,6 +4,7 @@ import server/scenarios {
   CommandResult, check_all_or_nothing, check_concurrent, main_host, read_file_bytes, run_command,
   write_file,
 }
+import ./history as histories
 
 const v1 = "version 1\n1 waist length cm\n2 sleeve adjustment cm\n"
 const v2 = "version 2\n1 waist length cm\n2 sleeve adjustment cm\n3 hem adjustment cm\n4 notes text"
@@ -18,6 +19,10 @@ fn shown(arguments: Str) -> List<Text> {
   result = run_command("show {arguments}")
   expect result.exit_code == 0 and result.stderr == ""
   result.stdout.lines().map(line => copy line)
+}
+
+fn stored() -> histories.History {
+  histories.decode(read_file_bytes("ada") else panic("it has been saved"))
 }
 
 // Expects the command to fail in this way, and to leave the file "ada" as it was.
@@ -110,7 +115,7 @@ test "every command reports every kind of damage, and leaves the file as it is" 
 test "an older version edits a newer record, and loses nothing" with scenarios {
   with_tool(() => {
     succeed("save v2 ada waist=82.5 hem=0 notes=cuffs")
-    original = read_file_bytes("ada")
+    original = stored().record
     succeed("edit v1 ada sleeve=-1.5 --clear waist")
     expect shown("v2 ada") == [
       "Saved under version 1, shown under version 2",
@@ -121,7 +126,7 @@ test "an older version edits a newer record, and loses nothing" with scenarios {
     ]
 
     succeed("edit v2 ada waist=82.5 --clear sleeve")
-    expect read_file_bytes("ada") == original
+    expect stored().record == original
   })
 }
 
@@ -266,6 +271,49 @@ test "a record of any name can be saved, edited and shown" (parts: Parts) with s
       "waist   71 cm",
       "sleeve  0 cm (checked, no change)",
     ]
+  })
+}
+
+// ## Dates
+
+fn dates() -> List<Text> {
+  stored().written.filter_map(step => step.date.map(date => "{date}"))
+}
+
+test "a step has the date that's given, in any order" with scenarios {
+  with_tool(() => {
+    succeed("save v1 ada waist=80 --date 2028-02-29")
+    succeed("edit v1 ada waist=80.0 --clear sleeve --date 2027-01-01")
+    succeed("edit --date=9999-12-31 v1 ada waist=81")
+    succeed("edit v2 ada --clear waist --date 0001-01-01")
+    expect dates() == ["2028-02-29", "9999-12-31", "0001-01-01"]
+  })
+}
+
+test "a bad date is a mistake in the command line" with scenarios {
+  date = each("2027-02-29", "2027-13-01", "2027-1-5", "27-01-05", "2027-01-05T10:00", "today", "''")
+  with_tool(() => {
+    succeed("save v1 ada waist=80")
+    before = read_file_bytes("ada")
+    for command in ["save v1 bo", "save v1 ada waist=80", "edit v1 ada waist=81"] {
+      result = run_command("{command} --date {date}")
+      expect result.exit_code == 2 and result.stdout == "" and result.stderr.contains("--date")
+    }
+
+    expect read_file_bytes("ada") == before and read_file_bytes("bo") is none
+  })
+}
+
+test "a step's date is today's in this computer's time zone" with scenarios {
+  with_tool(() => {
+    // These two are a whole day apart, so at any time at least one of them differs from UTC.
+    succeed("TZ=EAST-13 save v1 ada waist=80")
+    succeed("TZ=WEST+11 edit v1 ada waist=81")
+    expect dates() == ["{time.date(Clock.now() + 13h)}", "{time.date(Clock.now() - 11h)}"]
+
+    unknown = "this computer's time zone is unknown. Correct TZ, or give a --date"
+    refuse("TZ=Nowhere/Land edit v1 ada waist=82", 2, unknown)
+    succeed("TZ=Nowhere/Land edit v1 ada waist=82 --date 2027-01-05")
   })
 }
 

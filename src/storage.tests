@@ -4,6 +4,8 @@ import ./envelope
 
 with Fs, Disk, FileInfo, FileControl = FakeDisk.new()
 
+const day = Date { year: 2027, month: 1, day: 5 }
+
 fn schema() -> Schema { schemas.parse("version 1\n1 waist length cm") }
 
 fn waist(typed: Str) -> Changes {
@@ -15,21 +17,21 @@ fn waist(typed: Str) -> Changes {
 fn record_with_waist(typed: Str) -> Record { engine.changed(schema(), Record.new(1), waist(typed)) }
 
 test "a record is created, loaded and updated" {
-  create("ada", schema(), waist("80"))
-  expect load("ada") == record_with_waist("80")
-  update("ada", schema(), waist("81"))
-  expect load("ada") == record_with_waist("81")
+  create("ada", schema(), waist("80"), day)
+  expect load("ada").record == record_with_waist("80")
+  update("ada", schema(), waist("81"), day)
+  expect load("ada").record == record_with_waist("81")
 }
 
 test "creating can be repeated, but never replaces a record" {
-  create("ada", schema(), waist("80"))
-  create("ada", schema(), waist("80"))
-  expect create("ada", schema(), waist("81")) fails AlreadyExists {}
-  expect load("ada") == record_with_waist("80")
+  create("ada", schema(), waist("80"), day)
+  create("ada", schema(), waist("80"), day)
+  expect create("ada", schema(), waist("81"), day) fails AlreadyExists {}
+  expect load("ada").record == record_with_waist("80")
 }
 
 test "updating doesn't create a record" {
-  expect update("ada", schema(), waist("80")) fails io.Error { reason: :missing, .. }
+  expect update("ada", schema(), waist("80"), day) fails io.Error { reason: :missing, .. }
   expect not io.exists("ada")
 }
 
@@ -37,14 +39,30 @@ test "a damaged file, even an empty one, is left as it is" {
   damaged = each(List<u8>(), copy records.encode(record_with_waist("80"))[..30])
   Fs.files["ada"] = damaged
   expect load("ada") fails envelope.Damage(_)
-  expect update("ada", schema(), waist("81")) fails envelope.Damage(_)
-  expect create("ada", schema(), waist("80")) fails envelope.Damage(_)
+  expect update("ada", schema(), waist("81"), day) fails envelope.Damage(_)
+  expect create("ada", schema(), waist("80"), day) fails envelope.Damage(_)
   expect io.read("ada") == damaged
 }
 
 test "a full disk leaves the old record" {
-  create("ada", schema(), waist("80"))
+  create("ada", schema(), waist("80"), day)
   Fs.free_bytes = 0
-  expect update("ada", schema(), waist("81")) fails io.Error { reason: :full, .. }
-  expect load("ada") == record_with_waist("80")
+  expect update("ada", schema(), waist("81"), day) fails io.Error { reason: :full, .. }
+  expect load("ada").record == record_with_waist("80")
+}
+
+test "creating is repeated for the values and the version alone, whatever the history" {
+  if each(true, false) {
+    Fs.files["ada"] = records.encode(record_with_waist("80"))
+  } else {
+    create("ada", schema(), waist("79"), day)
+    update("ada", schema(), waist("80"), day)
+  }
+
+  before = io.read("ada")
+  create("ada", schema(), waist("80"), Date { ..day, year: 2028 })
+  expect create("ada", schema(), waist("79"), day) fails AlreadyExists {}
+  later = schemas.parse("version 2\n1 waist length cm")
+  expect create("ada", later, waist("80"), day) fails AlreadyExists {}
+  expect io.read("ada") == before
 }

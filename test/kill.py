@@ -11,6 +11,7 @@ FIELDS = range(1, 41)
 Path("schema").write_text("version 1\n" + "".join(f"{tag} f{tag} text\n" for tag in FIELDS))
 os.mkdir("clients")
 record = Path("clients/ada")
+EDIT = ["edit", "f1=new", "f2=new", "--date=2027-01-05"]
 
 
 def start(command, *values):
@@ -21,23 +22,29 @@ def finish(command, *values):
     assert start(command, *values).wait() == 0
 
 
+def run(command):
+    return subprocess.check_output([PROGRAM, command, "schema", record], text=True)
+
+
 def kills_leave_a_whole_record():
     # A record of a few megabytes takes long enough to write for a kill to land inside the write.
     finish("save", "f1=old", "f2=old")
     for tag in FIELDS[2:]:
         finish("edit", f"f{tag}=" + "x" * 100_000)
     old = record.read_bytes()
+    shown = run("show")
     began = time.monotonic()
-    finish("edit", "f1=new", "f2=new")
+    finish(*EDIT)
     duration = time.monotonic() - began
     new = record.read_bytes()
 
     kept_old = left_temporary = 0
     for _ in range(100):
         finish("edit", "f1=old", "f2=old")
-        assert record.read_bytes() == old
+        assert run("show") == shown
         assert os.listdir("clients") == ["ada"], "the next save should tidy up after a kill"
-        process = start("edit", "f1=new", "f2=new")
+        record.write_bytes(old)
+        process = start(*EDIT)
         time.sleep(random.uniform(0, duration * 1.2))
         process.kill()
         process.wait()
@@ -50,8 +57,7 @@ def kills_leave_a_whole_record():
 def edits_at_once_are_all_kept():
     processes = [start("edit", f"f{tag}=edit {tag}") for tag in FIELDS]
     assert [process.wait() for process in processes] == [0] * len(FIELDS)
-    shown = subprocess.check_output([PROGRAM, "show", "schema", record], text=True)
-    rows = [line.split(maxsplit=1) for line in shown.splitlines()[1:]]
+    rows = [line.split(maxsplit=1) for line in run("show").splitlines()[1:]]
     assert rows == [[f"f{tag}", f'"edit {tag}"'] for tag in FIELDS]
 
 

@@ -1,5 +1,6 @@
 #!/usr/bin/env python3
 """Runs each command on a very large record, and checks the bytes against README.md's layout."""
+import datetime
 import os
 import random
 import struct
@@ -9,6 +10,7 @@ from pathlib import Path
 
 PROGRAM = os.environ["PROGRAM"]
 KNOWN = range(2, 40_001, 2)
+DAY = datetime.date(2027, 1, 5)
 
 
 def run(*arguments):
@@ -22,6 +24,26 @@ def file_of(version, entries):
     return b"FIT1" + struct.pack(">QI", len(body), zlib.crc32(body)) + body
 
 
+def head(kind, number):
+    """Begins a value in Stet's binary format."""
+    if number < 24:
+        return bytes([kind + number])
+    size = (number.bit_length() + 7) // 8
+    return bytes([kind + 23 + size]) + number.to_bytes(size, "little")
+
+
+def history(*steps):
+    """Each step is a date or None, and a dict in which None stands for a value that's cleared."""
+    parts = [b"HISTORY1\x81\x01\x9d", head(160, len(steps)), b"\x02\x2b\x08\x83\x10"]
+    for date, updates in steps:
+        parts.append(head(0, (date - datetime.date(1970, 1, 1)).days) if date else b"\xe0")
+        parts.append(head(96, 2 * len(updates)))
+        for tag, value in updates.items():
+            update = b"\xc0\x6f\xce" if value is None else b"\xc1\x9c\xf0" + head(64, len(value)) + value
+            parts.append(head(0, tag) + update)
+    return {4051113061: b"".join(parts)}
+
+
 def adjustment(centimeters):
     return b"Ac" + struct.pack(">q", centimeters * 10_000)
 
@@ -29,9 +51,9 @@ def adjustment(centimeters):
 Path("schema").write_text("version 1\n" + "".join(f"{tag} f{tag} adjustment cm\n" for tag in KNOWN))
 record = Path("ada")
 
-run("save", "schema", "ada", *(f"f{tag}={-tag}" for tag in reversed(KNOWN)))
+run("save", "schema", "ada", f"--date={DAY}", *(f"f{tag}={-tag}" for tag in reversed(KNOWN)))
 entries = {tag: adjustment(-tag) for tag in KNOWN}
-assert record.read_bytes() == file_of(1, entries)
+assert record.read_bytes() == file_of(1, entries | history((DAY, entries)))
 
 # A later version adds values of kinds that don't exist yet, in between the known ones.
 noise = random.Random(1)
@@ -40,8 +62,11 @@ unknown[0xFFFF_FFFF] = noise.randbytes(20_000_000)
 record.write_bytes(file_of(99, entries | unknown))
 
 zeroed, cleared = KNOWN[::2], KNOWN[1::2]
-run("edit", "schema", "ada", *(f"f{tag}=0" for tag in zeroed), *(f"--clear=f{tag}" for tag in cleared))
-assert record.read_bytes() == file_of(1, {tag: adjustment(0) for tag in zeroed} | unknown)
+changes = [f"f{tag}=0" for tag in zeroed] + [f"--clear=f{tag}" for tag in cleared]
+run("edit", "schema", "ada", f"--date={DAY}", *changes)
+zeros = {tag: adjustment(0) for tag in zeroed}
+steps = (None, dict(sorted((entries | unknown).items()))), (DAY, zeros | dict.fromkeys(cleared))
+assert record.read_bytes() == file_of(1, zeros | unknown | history(*steps))
 
 shown = run("show", "schema", "ada")
 assert shown.count("checked, no change") == len(zeroed)
