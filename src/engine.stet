@@ -26,7 +26,17 @@ pub fn read(record: Record, field: Field) -> Reading {
     }
   }
 
-  bytes = record.get(field.tag) else return :not_taken
+  read_value(record.get(field.tag), field)
+}
+
+// Reads what is or was stored under a tag, which the schema needn't have.
+pub fn read_tag(schema: Schema, tag: Tag, stored: [u8]?) -> Reading {
+  if schema.names.get(tag) is some(name) { return read_value(stored, schema.fields[name]) }
+  if stored is none { :not_taken } else { :unrecognized }
+}
+
+fn read_value(stored: [u8]?, field: Field) -> Reading {
+  bytes = stored else return :not_taken
   value = values.decode(bytes) else return :unrecognized
   if field.kind.accepts(value) { :taken(value) } else { :unrecognized }
 }

@@ -24,7 +24,8 @@ type Command =
   | save(schema: cli.File, record: cli.File, values: List<Text>, Dating)
   // set NAME=VALUE, or --clear NAME
   | change(schema: cli.File, record: cli.File, values: List<Text>, Editing)
-  | show(schema: cli.File, record: cli.File)  // print a record
+  | show(schema: cli.File, record: cli.File)     // print a record
+  | history(schema: cli.File, record: cli.File)  // print every step of a record
 
 data Dating {
   date: Date?,  // the step's date, if it isn't today
@@ -68,7 +69,7 @@ fn main() -> u8 {
 }
 
 fn run(command: Command) fails Failure {
-  (:save(_, file, _, _) | :change(_, file, _, _) | :show(_, file)) = command
+  (:save(_, file, _, _) | :change(_, file, _, _) | :show(_, file) | :history(_, file)) = command
   execute(command) catch e {
     fail match e {
       Failure(failure) => failure
@@ -129,6 +130,13 @@ fn execute(command: Command) {
             and io.printed() == report.text(schema, history.record).bytes
         }
       }
+      :history(schema_file, file) => any load_schema(source) returned schema {
+        any storage.load(path) returned history {
+          source == schema_file
+            and path == file.path()
+            and io.printed() == report.history_text(schema, history.steps()).bytes
+        }
+      }
     }
   }
 
@@ -166,6 +174,10 @@ fn execute(command: Command) {
     }
     :show(schema, record) => {
       text = report.text(load_schema(schema), storage.load(record.path()).record)
+      io.with_stdout(print => print(text))
+    }
+    :history(schema, record) => {
+      text = report.history_text(load_schema(schema), storage.load(record.path()).steps())
       io.with_stdout(print => print(text))
     }
   }

@@ -15,11 +15,16 @@ fn with_tool(scene: fn()) {
 
 fn succeed(arguments: Str) { expect run_command(arguments) == CommandResult {} }
 
-fn shown(arguments: Str) -> List<Text> {
-  result = run_command("show {arguments}")
+// Runs a command that only reads, and returns its lines.
+fn printed(arguments: Str) -> List<Text> {
+  changes_before = main_host().edit_disk(disk => disk.changes_tried)
+  result = run_command(arguments)
   expect result.exit_code == 0 and result.stderr == ""
+  expect main_host().edit_disk(disk => disk.changes_tried) == changes_before
   result.stdout.lines().map(line => copy line)
 }
+
+fn shown(arguments: Str) -> List<Text> { printed("show {arguments}") }
 
 fn stored() -> histories.History {
   histories.decode(read_file_bytes("ada") else panic("it has been saved"))
@@ -103,7 +108,8 @@ test "every command reports every kind of damage, and leaves the file as it is" 
     succeed("save v1 ada waist=80")
     damaged = harm.done_to(read_file_bytes("ada") else panic("it was just saved"))
     write_file("ada", damaged)
-    for command in ["show v1 ada", "edit v1 ada waist=81", "save v1 ada waist=80"] {
+    commands = ["show v1 ada", "history v1 ada", "edit v1 ada waist=81", "save v1 ada waist=80"]
+    for command in commands {
       result = run_command(command)
       expect result.exit_code == 3 and result.stdout == ""
       expect result.stderr.starts_with("fitting: ada is damaged: ")
@@ -271,6 +277,8 @@ test "a record of any name can be saved, edited and shown" (parts: Parts) with s
       "waist   71 cm",
       "sleeve  0 cm (checked, no change)",
     ]
+
+    expect printed("history v1 -- {name}").size == 6
   })
 }
 
@@ -317,17 +325,38 @@ test "a step's date is today's in this computer's time zone" with scenarios {
   })
 }
 
+// ## Looking back
+
+const with_hem =
+  "version 2\n1 client text\n2 waist length in\n3 sleeve adjustment cm\n4 hem adjustment cm\n"
+
+test "history has a row for a tag that the schema lacks" with scenarios {
+  with_tool(() => {
+    write_file("v1", with_client)
+    write_file("v2", with_hem)
+    refuse("history v1 bo", 4, "bo: no such file or folder")
+    succeed("save v2 bo hem=-1.5 waist=32.5 --date 2028-02-29")
+    expect printed("history v1 bo") == [
+      "Step 1, 2028-02-29",
+      "  waist  not taken -> 32.5 in",
+      "  #4     not taken -> not recognized by this version (kept)",
+    ]
+  })
+}
+
 // ## Crashes, and commands that overlap
+
+const looks: List<Text> = ["show v2 ada", "history v2 ada"]
 
 test "whatever cuts off an edit, the record is the old one or the new one" with scenarios {
   with_tool(() => {
     succeed("save v2 ada waist=82.5 hem=0 notes=cuffs")
-    check_all_or_nothing("edit v1 ada sleeve=0 --clear waist", reads: ["show v2 ada"])
+    check_all_or_nothing("edit v1 ada sleeve=0 --clear waist", reads: looks)
   })
 }
 
 test "whatever cuts off a first save, the record is whole or isn't there" with scenarios {
-  with_tool(() => check_all_or_nothing("save v2 ada waist=82.5 hem=0", reads: ["show v2 ada"]))
+  with_tool(() => check_all_or_nothing("save v2 ada waist=82.5 hem=0", reads: looks))
 }
 
 table Overlapping | arguments: Str {
@@ -342,7 +371,7 @@ test "two commands at once act as if one ran after the other" with scenarios {
   (first, second, exists) = (each(Overlapping.all), each(Overlapping.all), each(true, false))
   with_tool(() => {
     if exists { succeed("save v2 ada waist=82.5") }
-    check_concurrent(first.arguments, second.arguments, reads: ["show v2 ada"])
+    check_concurrent(first.arguments, second.arguments, reads: looks)
   })
 }
 

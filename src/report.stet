@@ -1,10 +1,11 @@
-// Lays out a record for a person to read.
+// Lays out a record, or its history, for a person to read.
 import json
 import unicode
 import ./engine { Reading }
 import ./kinds
 import ./record as records { Record }
 import ./schemas { Schema }
+import ./steps { Revision, Step, revisions }
 import ./values { Amount, Unit }
 
 const units_per_whole = 10_000
@@ -38,6 +39,32 @@ fn rows_of(schema: Schema, record: Record) -> List<Row> {
   }
 
   rows
+}
+
+pub fn history_text(schema: Schema, steps: [Step]) -> Text {
+  var lines = ""
+  for at, revised in revisions(steps) {
+    // A step's rows are sorted, since going through every field for each step would be slow.
+    rows = revised
+      .sorted_by(
+        revision => (schema.names.position(revision.tag) else schema.names.size, revision.tag)
+      )
+      .map(revision => revision_row(schema, revision))
+    lines.add("Step {at + 1}, {date_words(steps[at])}\n{lay_out(rows)}")
+  }
+
+  lines
+}
+
+fn revision_row(schema: Schema, revision: Revision) -> Row {
+  label = if schema.names.get(revision.tag) is some(name) { copy name } else { "#{revision.tag}" }
+  before = describe(engine.read_tag(schema, revision.tag, revision.before))
+  after = describe(engine.read_tag(schema, revision.tag, revision.after))
+  Row { label: "  {label}", words: "{before} -> {after}" }
+}
+
+fn date_words(step: Step) -> Text {
+  if step.date is some(date) { "{date}" } else { "no date" }
 }
 
 fn lay_out(take rows: List<Row>) -> Text {

@@ -1,4 +1,6 @@
+import time { Date }
 import ./helpers { record_of }
+import ./record as records { Update, Updates }
 import ./values
 
 test "each reading has its own words" {
@@ -38,6 +40,34 @@ test "fields come in the schema's order, and then the unknown tags" {
     "hip     not recognized by this version (kept)",
     "client  \"Ada\\nhem 0 cm\\u001b[2J\\u009b\"",
     "#2      not recognized by this version (kept)",
+  ]
+}
+
+test "a step's rows are in show's order and words, and are lined up within that step" {
+  schema = schemas.parse("version 1\n9 hem adjustment cm\n3 hip length cm\n5 client text")
+  client = Update.put(values.encode(:text("Ada\u{202e}\n")))
+  zero = Update.put(values.encode(:adjustment(0, :inches)))
+  first: Updates = Map.of_pairs([(10, zero), (2, zero), (3, zero), (5, client), (9, zero)])
+  second: Updates = Map.of_pairs([(2, client), (9, :remove), (10, :remove)])
+  steps = [
+    Step { date: Date { year: 999, month: 1, day: 5 }, updates: Map() },
+    Step { date: none, updates: first },
+    Step { date: none, updates: second },
+  ]
+
+  kept = "not recognized by this version (kept)"
+  expect history_text(schema, steps).lines() == [
+    "Step 1, 0999-01-05",
+    "Step 2, no date",
+    "  hem     not taken -> 0 in (checked, no change)",
+    "  hip     not taken -> {kept}",
+    "  client  not taken -> \"Ada\\u202e\\n\"",
+    "  #2      not taken -> {kept}",
+    "  #10     not taken -> {kept}",
+    "Step 3, no date",
+    "  hem  0 in (checked, no change) -> not taken",
+    "  #2   {kept} -> {kept}",
+    "  #10  {kept} -> not taken",
   ]
 }
 

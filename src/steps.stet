@@ -26,13 +26,53 @@ pub fn replay(steps: [Step], version: Version) -> Record {
 
   // Applying each step by itself would go over the whole record each time.
   var latest = Map<Tag, Update>()
-  for step in steps {
-    for tag, update in step.updates { latest[tag] = update }
-  }
+  for step in steps { play(edit latest, step) }
 
   var record = Record.new(version)
   record.apply(latest)
   record
+}
+
+fn play(edit latest: Updates, step: Step) {
+  claim every tag: Tag {
+    latest.get(tag) == (step.updates.get(tag) else (old latest).get(tag))
+  }
+
+  for tag, update in step.updates { latest[tag] = update }
+}
+
+// One value that a step changed.
+pub data Revision { tag: Tag, before: List<u8>?, after: List<u8>? }
+
+// Returns what each step changed.
+pub fn revisions(steps: [Step]) -> List<List<Revision>> {
+  claim result.size == steps.size
+  claim every at, revised in result { are_revisions(revised, steps[..at], steps[at]) }
+
+  var all = List<List<Revision>>(), latest = Map<Tag, Update>()
+  for step in steps {
+    all.push(step.updates.map((tag, update) => Revision {
+      tag,
+      before: value_of(latest.get(tag) else :remove),
+      after: value_of(update),
+    }))
+
+    play(edit latest, step)
+  }
+
+  all
+}
+
+// There's one for each of the step's updates, with the values from just before and after it.
+spec fn are_revisions(revised: [Revision], earlier: [Step], step: Step) -> Bool {
+  revised.map(revision => revision.tag) == step.updates.keys() and every revision in revised {
+    revision.before == value_after(earlier, revision.tag)
+      and revision.after == value_after(earlier + [step], revision.tag)
+  }
+}
+
+fn value_of(update: Update) -> List<u8>? {
+  if update is :put(value) { copy value } else { none }
 }
 
 // Returns the updates that turn one record's values into the other's.
