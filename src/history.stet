@@ -23,6 +23,11 @@ Saved is Bytes { is_saved = true }
 // `written` leaves out whatever the older program has changed since the last of them.
 pub type History { pub readonly record: Record, pub readonly written: List<Step>, tag: Tag }
 
+// A record as one of its steps left it.
+pub data Past { number: Int, step_count: Size, date: Date?, record: Record }
+
+pub data NoSuchStep { step_count: Size }
+
 // The history of a record that's being saved.
 pub fn History.new(take record: Record, date: Date) -> History {
   first = Step { date, updates: difference(Record.new(record.version), record) }
@@ -36,6 +41,22 @@ pub fn History.steps(self) -> List<Step> {
   var all = copy @written
   if @unwritten_step() is some(step) { all.push(step) }
   all
+}
+
+// Steps are numbered from 1.
+pub fn History.at(self, number: Int) -> Past fails NoSuchStep {
+  claim succeeds == (1 <= number <= @steps().size)
+  claim if succeeds {
+    lead_to(@steps()[..number], result.record)
+      and result.number == number
+      and result.step_count == @steps().size
+      and result.date == @steps()[number - 1].date
+  }
+
+  all = @steps()
+  if number < 1 or number > all.size { fail NoSuchStep { step_count: all.size } }
+  record = replay(all[..number], @record.version)
+  Past { number, step_count: all.size, date: all[number - 1].date, record }
 }
 
 fn History.unwritten_step(self) -> Step? {

@@ -6,6 +6,7 @@ import time { Date }
 import zone
 import ./engine { Change, Changes }
 import ./envelope
+import ./history as histories
 import ./record as records
 import ./report
 import ./schemas { Schema }
@@ -24,8 +25,8 @@ type Command =
   | save(schema: cli.File, record: cli.File, values: List<Text>, Dating)
   // set NAME=VALUE, or --clear NAME
   | change(schema: cli.File, record: cli.File, values: List<Text>, Editing)
-  | show(schema: cli.File, record: cli.File)     // print a record
-  | history(schema: cli.File, record: cli.File)  // print every step of a record
+  | show(schema: cli.File, record: cli.File, Showing)  // print a record
+  | history(schema: cli.File, record: cli.File)        // print every step of a record
 
 data Dating {
   date: Date?,  // the step's date, if it isn't today
@@ -36,6 +37,10 @@ data Editing {
   date: Date?,        // the step's date, if it isn't today
 }
 
+data Showing {
+  step: Text?,  // show the record as this step left it
+}
+
 Command is cli.Cli { change as "edit" }
 Dating is cli.Cli { date as "--date YYYY-MM-DD" }
 
@@ -43,6 +48,8 @@ Editing is cli.Cli {
   clear as "--clear NAME"
   date as "--date YYYY-MM-DD"
 }
+
+Showing is cli.Cli { step as "--step N" }
 
 table Outcome | exit_code: u8 {
   refused     | 1
@@ -69,7 +76,7 @@ fn main() -> u8 {
 }
 
 fn run(command: Command) fails Failure {
-  (:save(_, file, _, _) | :change(_, file, _, _) | :show(_, file) | :history(_, file)) = command
+  (:save(_, file, _, _) | :change(_, file, _, _) | :show(_, file, _) | :history(_, file)) = command
   execute(command) catch e {
     fail match e {
       Failure(failure) => failure
@@ -77,6 +84,10 @@ fn run(command: Command) fails Failure {
       storage.AlreadyExists(_) => Failure {
         outcome: :refused,
         message: "{file.text()} already exists. Use edit to change it",
+      }
+      histories.NoSuchStep(missing) => Failure {
+        outcome: :refused,
+        message: "{file.text()} has no such step. Its last is step {missing.step_count}",
       }
       envelope.Damage(damage) => damaged(file, damage.message)
       records.Malformed(_) => damaged(file, "its entries are malformed")
@@ -123,11 +134,13 @@ fn execute(command: Command) {
     match command {
       :save(_, _, _, _) => storage.create returned _
       :change(_, _, _, _) => storage.update returned _
-      :show(schema_file, file) => any load_schema(source) returned schema {
+      :show(schema_file, file, options) => any load_schema(source) returned schema {
         any storage.load(path) returned history {
-          source == schema_file
-            and path == file.path()
-            and io.printed() == report.text(schema, history.record).bytes
+          source == schema_file and path == file.path() and match options.step {
+            none => io.printed() == report.text(schema, history.record).bytes
+            some(typed) => history.at(parse_step(typed)) returns past
+              and io.printed() == report.step_text(schema, past).bytes
+          }
         }
       }
       :history(schema_file, file) => any load_schema(source) returned schema {
@@ -147,6 +160,8 @@ fn execute(command: Command) {
       or load_schema failed
       or parse_changes failed
       or date_or_today failed
+      or parse_step failed
+      or histories.History.at failed
       or storage.create failed
       or storage.update failed
       or storage.load failed
@@ -172,8 +187,14 @@ fn execute(command: Command) {
       if changes.is_empty() { fail bad_usage("edit needs a NAME=VALUE or a --clear NAME") }
       storage.update(record.path(), load_schema(schema), changes, date_or_today(options.date))
     }
-    :show(schema, record) => {
-      text = report.text(load_schema(schema), storage.load(record.path()).record)
+    :show(schema, record, options) => {
+      text = if options.step is some(typed) {
+        number = parse_step(typed)
+        report.step_text(load_schema(schema), storage.load(record.path()).at(number))
+      } else {
+        report.text(load_schema(schema), storage.load(record.path()).record)
+      }
+
       io.with_stdout(print => print(text))
     }
     :history(schema, record) => {
@@ -226,6 +247,20 @@ fn date_or_today(given: Date?) -> Date {
   }
 
   here.to_local(Clock.now()).date
+}
+
+// Any whole number is accepted here, since only the record can say which steps there are.
+fn parse_step(typed: Str) -> Int {
+  claim if typed.to_int() is some(number) { succeeds and result == number }
+  claim if succeeds and result != 0 { typed.to_int() == result }
+
+  if typed.to_int() is some(number) { return number }
+  digits = typed.strip_prefix("-") else typed.trim_prefix("+")
+  if digits.is_empty() or not digits.bytes.all(byte => byte.is_digit()) {
+    fail bad_usage("{typed}: expected a step's number")
+  }
+
+  0  // It's too long for an Int. No record has that step, just as none has step 0.
 }
 
 fn parse_changes(values: [Text], cleared: [Text]) -> Changes {

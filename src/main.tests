@@ -108,7 +108,13 @@ test "every command reports every kind of damage, and leaves the file as it is" 
     succeed("save v1 ada waist=80")
     damaged = harm.done_to(read_file_bytes("ada") else panic("it was just saved"))
     write_file("ada", damaged)
-    commands = ["show v1 ada", "history v1 ada", "edit v1 ada waist=81", "save v1 ada waist=80"]
+    commands = [
+      "show v1 ada",
+      "show v1 ada --step 1",
+      "history v1 ada",
+      "edit v1 ada waist=81",
+      "save v1 ada waist=80",
+    ]
     for command in commands {
       result = run_command(command)
       expect result.exit_code == 3 and result.stdout == ""
@@ -341,6 +347,42 @@ test "history has a row for a tag that the schema lacks" with scenarios {
       "  waist  not taken -> 32.5 in",
       "  #4     not taken -> not recognized by this version (kept)",
     ]
+  })
+}
+
+test "a record is shown as each step left it" with scenarios {
+  with_tool(() => {
+    succeed("save v2 ada waist=71 hem=0 --date 2027-01-05")
+    succeed("edit v2 ada sleeve=0 --clear hem --date 2026-12-30")
+    expect shown("v1 ada --step 1") == [
+      "Step 1 of 2, 2027-01-05, shown under version 1",
+      "waist   71 cm",
+      "sleeve  not taken",
+      "#3      not recognized by this version (kept)",
+    ]
+
+    expect shown("--step=2 v1 ada") == [
+      "Step 2 of 2, 2026-12-30, shown under version 1",
+      "waist   71 cm",
+      "sleeve  0 cm (checked, no change)",
+    ]
+  })
+}
+
+test "a step that isn't there is told apart from one that isn't a number" with scenarios {
+  with_tool(() => {
+    succeed("save v1 ada waist=71")
+    succeed("edit v1 ada waist=17")
+    command = "show v1 ada --step"
+    for number in ["0", "3", "-1", "99999999999999999999", "-99999999999999999999"] {
+      refuse("{command} {number}", 1, "ada has no such step. Its last is step 2")
+    }
+
+    for word in ["last", "1.5", "1e0", "+", "2x", "+-1", "1_0"] {
+      refuse("{command} {word}", 2, "{word}: expected a step's number")
+    }
+
+    expect run_command("{command} ''").exit_code == 2
   })
 }
 

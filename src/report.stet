@@ -1,7 +1,9 @@
 // Lays out a record, or its history, for a person to read.
 import json
+import time { Date }
 import unicode
 import ./engine { Reading }
+import ./history { Past }
 import ./kinds
 import ./record as records { Record }
 import ./schemas { Schema }
@@ -22,6 +24,19 @@ pub fn text(schema: Schema, record: Record) -> Text {
 
   "Saved under version {record.version}, shown under version {schema.version}\n"
     + lay_out(rows_of(schema, record))
+}
+
+pub fn step_text(schema: Schema, past: Past) -> Text {
+  claim any lay_out(rows) returned lines {
+    lists(rows, schema, past.record) and result == step_heading(schema, past) + lines
+  }
+
+  step_heading(schema, past) + lay_out(rows_of(schema, past.record))
+}
+
+fn step_heading(schema: Schema, past: Past) -> Text {
+  "Step {past.number} of {past.step_count}, {date_words(past.date)}, "
+    + "shown under version {schema.version}\n"
 }
 
 fn rows_of(schema: Schema, record: Record) -> List<Row> {
@@ -50,7 +65,7 @@ pub fn history_text(schema: Schema, steps: [Step]) -> Text {
         revision => (schema.names.position(revision.tag) else schema.names.size, revision.tag)
       )
       .map(revision => revision_row(schema, revision))
-    lines.add("Step {at + 1}, {date_words(steps[at])}\n{lay_out(rows)}")
+    lines.add("Step {at + 1}, {date_words(steps[at].date)}\n{lay_out(rows)}")
   }
 
   lines
@@ -63,8 +78,8 @@ fn revision_row(schema: Schema, revision: Revision) -> Row {
   Row { label: "  {label}", words: "{before} -> {after}" }
 }
 
-fn date_words(step: Step) -> Text {
-  if step.date is some(date) { "{date}" } else { "no date" }
+fn date_words(date: Date?) -> Text {
+  if date is some(day) { "{day}" } else { "no date" }
 }
 
 fn lay_out(take rows: List<Row>) -> Text {
