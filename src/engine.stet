@@ -13,7 +13,7 @@ pub type Change = set(Text) | clear
 // The keys are names of fields.
 pub type Changes = Map<Text, Change>
 
-pub type Reason = no_such_field | holds_unrecognized | bad_value(BadValue)
+pub type Reason = no_such_field | holds_unrecognized | held_unrecognized | bad_value(BadValue)
 pub data Refusal { name: Text, reason: Reason }
 
 pub fn read(record: Record, field: Field) -> Reading {
@@ -96,6 +96,66 @@ pub fn changed(schema: Schema, before: Record, changes: Changes) -> Record fails
   after.version = schema.version
   after.apply(updates)
   after
+}
+
+// Puts the named fields back as they are in `past`, or fails. With no names, it puts back every
+// field that it can.
+pub fn restored(schema: Schema, before: Record, past: Record, names: Set<Text>) -> Record
+    fails Refusal {
+  claim succeeds == every name in names {
+    schema.fields.get(name) is some(field) and can_restore(before, past, field)
+  }
+
+  // A field gets the very bytes that it had, so it has the same unit, and zero stays zero.
+  claim if succeeds {
+    every name, field in schema.fields {
+      is_put_back = (names.is_empty() or names.has(name)) and can_restore(before, past, field)
+      result.get(field.tag) == if is_put_back { past.get(field.tag) } else { before.get(field.tag) }
+    }
+  }
+
+  // Whatever is asked, a value that this schema doesn't recognize is neither changed nor brought
+  // back.
+  claim if succeeds {
+    every tag: Tag {
+      (recognizes(schema, before, tag) and recognizes(schema, result, tag))
+        or result.get(tag) == before.get(tag)
+    }
+  }
+
+  claim if succeeds { result.version == schema.version }
+
+  for name in names {
+    field = schema.fields.get(name) else fail Refusal { name, reason: :no_such_field }
+    if obstacle(before, past, field) is some(reason) { fail Refusal { name, reason } }
+  }
+
+  var updates = Map<Tag, Update>()
+  for name, field in schema.fields {
+    if (names.is_empty() or names.has(name)) and obstacle(before, past, field) is none {
+      updates[field.tag] = if past.get(field.tag) is some(bytes) {
+        :put(copy bytes)
+      } else {
+        :remove
+      }
+    }
+  }
+
+  var after = copy before
+  after.version = schema.version
+  after.apply(updates)
+  after
+}
+
+// Returns why this field can't be put back.
+fn obstacle(before: Record, past: Record, field: Field) -> Reason? {
+  if read(before, field) is :unrecognized { return :holds_unrecognized }
+  if read(past, field) is :unrecognized { return :held_unrecognized }
+  none
+}
+
+spec fn can_restore(before: Record, past: Record, field: Field) -> Bool {
+  read(before, field) is not :unrecognized and read(past, field) is not :unrecognized
 }
 
 // No version number comes into this.

@@ -27,6 +27,8 @@ type Command =
   | change(schema: cli.File, record: cli.File, values: List<Text>, Editing)
   | show(schema: cli.File, record: cli.File, Showing)  // print a record
   | history(schema: cli.File, record: cli.File)        // print every step of a record
+  // put the named fields, or all of them, back as step N left them
+  | restore(schema: cli.File, record: cli.File, n: Text, names: List<Text>, Dating)
 
 data Dating {
   date: Date?,  // the step's date, if it isn't today
@@ -76,7 +78,11 @@ fn main() -> u8 {
 }
 
 fn run(command: Command) fails Failure {
-  (:save(_, file, _, _) | :change(_, file, _, _) | :show(_, file, _) | :history(_, file)) = command
+  file = match command {
+    :save(_, record, _, _) | :change(_, record, _, _) | :restore(_, record, _, _, _) => record
+    :show(_, record, _) | :history(_, record) => record
+  }
+
   execute(command) catch e {
     fail match e {
       Failure(failure) => failure
@@ -102,16 +108,24 @@ fn execute(command: Command) {
     command is :save(schema_file, file, values, options)
       and path == file.path()
       and (last load_schema(schema_file) returned loaded and identical(loaded, schema))
+      and (last date_or_today(options.date) returned day and day == date)
       and are_asked_for(changes, values, [])
-      and last date_or_today(options.date) returned date
   }
 
-  claim before storage.update(path, schema, changes, date) {
-    command is :change(schema_file, file, values, options)
-      and path == file.path()
-      and (last load_schema(schema_file) returned loaded and identical(loaded, schema))
-      and are_asked_for(changes, values, options.clear)
-      and last date_or_today(options.date) returned date
+  claim before storage.update(path, schema, asked, date) {
+    match asked {
+      :change(changes) => command is :change(schema_file, file, values, options)
+        and path == file.path()
+        and (last load_schema(schema_file) returned loaded and identical(loaded, schema))
+        and (last date_or_today(options.date) returned day and day == date)
+        and are_asked_for(changes, values, options.clear)
+      :restore(step, named) => command is :restore(schema_file, file, typed, names, options)
+        and path == file.path()
+        and (last load_schema(schema_file) returned loaded and identical(loaded, schema))
+        and (last date_or_today(options.date) returned day and day == date)
+        and step == parse_step(typed)
+        and every name: Text { named.has(name) == names.has(name) }
+    }
   }
 
   claim storage.create.calls.size + storage.update.calls.size <= 1
@@ -123,7 +137,7 @@ fn execute(command: Command) {
 
   // A measurement never ends up as a file's name, unless its field's name has a slash.
   claim before io.update(_, _, _, _) {
-    (command is :save(_, file, _, _) | :change(_, file, _, _))
+    (command is :save(_, file, _, _) | :change(_, file, _, _) | :restore(_, file, _, _, _))
       and every name: Text, change: Change {
         if sets(file.text(), name, change) { name.has('/') }
       }
@@ -133,7 +147,7 @@ fn execute(command: Command) {
   claim if succeeds {
     match command {
       :save(_, _, _, _) => storage.create returned _
-      :change(_, _, _, _) => storage.update returned _
+      :change(_, _, _, _) | :restore(_, _, _, _, _) => storage.update returned _
       :show(schema_file, file, options) => any load_schema(source) returned schema {
         any storage.load(path) returned history {
           source == schema_file and path == file.path() and match options.step {
@@ -161,6 +175,7 @@ fn execute(command: Command) {
       or parse_changes failed
       or date_or_today failed
       or parse_step failed
+      or parse_names failed
       or histories.History.at failed
       or storage.create failed
       or storage.update failed
@@ -171,7 +186,7 @@ fn execute(command: Command) {
         and options.clear.is_empty())
   }
 
-  if command is :save(_, record, _, _) | :change(_, record, _, _) {
+  if command is :save(_, record, _, _) | :change(_, record, _, _) | :restore(_, record, _, _, _) {
     check_record_name(record.text())
   }
 
@@ -185,7 +200,12 @@ fn execute(command: Command) {
     :change(schema, record, values, options) => {
       changes = parse_changes(values, options.clear)
       if changes.is_empty() { fail bad_usage("edit needs a NAME=VALUE or a --clear NAME") }
-      storage.update(record.path(), load_schema(schema), changes, date_or_today(options.date))
+      asked = storage.Edit.change(changes)
+      storage.update(record.path(), load_schema(schema), asked, date_or_today(options.date))
+    }
+    :restore(schema, record, step, names, options) => {
+      asked = storage.Edit.restore(parse_step(step), parse_names(names))
+      storage.update(record.path(), load_schema(schema), asked, date_or_today(options.date))
     }
     :show(schema, record, options) => {
       text = if options.step is some(typed) {
@@ -204,9 +224,10 @@ fn execute(command: Command) {
   }
 }
 
-// What a save or an edit has in the record's place has an = with no / before it.
+// What a save, an edit or a restore has in the record's place has an = with no / before it.
 spec fn lacks_record(command: Command) -> Bool {
-  (:save(_, file, _, _) | :change(_, file, _, _)) = command else return false
+  (:save(_, file, _, _) | :change(_, file, _, _) | :restore(_, file, _, _, _)) =
+    command else return false
   argument = file.text().bytes
   any at in 0..argument.size { argument[at] == '=' and not argument[..at].has('/') }
 }
@@ -292,14 +313,27 @@ spec fn sets(argument: [u8], name: [u8], change: Change) -> Bool {
 }
 
 fn add_change(edit changes: Changes, name: Str, take change: Change) {
-  if changes.has(name) { fail bad_usage("{name}: the field is named twice") }
+  if changes.has(name) { fail named_twice(name) }
   changes[name] = change
 }
+
+fn parse_names(names: [Text]) -> Set<Text> {
+  var named = Set<Text>()
+  for name in names {
+    if named.has(name) { fail named_twice(name) }
+    named.add(name)
+  }
+
+  named
+}
+
+fn named_twice(name: Str) -> Failure { bad_usage("{name}: the field is named twice") }
 
 fn explain(refusal: engine.Refusal) -> Text {
   reason = match refusal.reason {
     :no_such_field => "this version of the schema has no such field"
     :holds_unrecognized => "it holds a value that this version doesn't recognize, and must keep"
+    :held_unrecognized => "at that step it held a value that this version doesn't recognize"
     :bad_value(bad) => bad.message
   }
 

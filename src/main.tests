@@ -1,4 +1,5 @@
 // These tests run the real main on a simulated machine.
+import codec
 import shlex
 import server/scenarios {
   CommandResult, check_all_or_nothing, check_concurrent, main_host, read_file_bytes, run_command,
@@ -112,6 +113,7 @@ test "every command reports every kind of damage, and leaves the file as it is" 
       "show v1 ada",
       "show v1 ada --step 1",
       "history v1 ada",
+      "restore v1 ada 1",
       "edit v1 ada waist=81",
       "save v1 ada waist=80",
     ]
@@ -263,6 +265,12 @@ test "a left-out record is reported before anything else" (rest: List<Part>, sto
         refuse_as_left_out("{command} -- {shlex.quote(argument)} {values}", argument)
       }
     }
+
+    for command in ["restore v1", "restore v9"] {
+      for names in ["1", "9", "sleeve=0", "1 hem", "1 waist waist"] {
+        refuse_as_left_out("{command} -- {shlex.quote(argument)} {names}", argument)
+      }
+    }
   })
 }
 
@@ -284,7 +292,8 @@ test "a record of any name can be saved, edited and shown" (parts: Parts) with s
       "sleeve  0 cm (checked, no change)",
     ]
 
-    expect printed("history v1 -- {name}").size == 6
+    succeed("restore v1 {dotted} 1")
+    expect printed("history v1 -- {name}").size == 8
   })
 }
 
@@ -309,7 +318,12 @@ test "a bad date is a mistake in the command line" with scenarios {
   with_tool(() => {
     succeed("save v1 ada waist=80")
     before = read_file_bytes("ada")
-    for command in ["save v1 bo", "save v1 ada waist=80", "edit v1 ada waist=81"] {
+    for command in [
+      "save v1 bo",
+      "save v1 ada waist=80",
+      "edit v1 ada waist=81",
+      "restore v1 ada 1",
+    ] {
       result = run_command("{command} --date {date}")
       expect result.exit_code == 2 and result.stdout == "" and result.stderr.contains("--date")
     }
@@ -373,7 +387,7 @@ test "a step that isn't there is told apart from one that isn't a number" with s
   with_tool(() => {
     succeed("save v1 ada waist=71")
     succeed("edit v1 ada waist=17")
-    command = "show v1 ada --step"
+    command = each("show v1 ada --step", "restore v1 ada")
     for number in ["0", "3", "-1", "99999999999999999999", "-99999999999999999999"] {
       refuse("{command} {number}", 1, "ada has no such step. Its last is step 2")
     }
@@ -383,6 +397,70 @@ test "a step that isn't there is told apart from one that isn't a number" with s
     }
 
     expect run_command("{command} ''").exit_code == 2
+  })
+}
+
+// ## Going back
+
+test "a slip is put right in a record that the older program saved" with scenarios {
+  with_tool(() => {
+    write_file("v1", with_client)
+    write_file("v2", with_hem)
+    saved = "46495431 000000000000004d 311f3b7e 00000002 0000000000000003"
+      + " 00000001 0000000000000009 54416461204b696e67"
+      + " 00000002 000000000000000a 4c69000000000004630c"
+      + " 00000004 000000000000000a 41630000000000002710"
+    write_file("ada", codec.from_hex(saved.replace(" ", "")) else panic("it's hex"))
+    succeed("edit v1 ada sleeve=0 waist=17 --date 2027-01-05")
+    succeed("edit v2 ada hem=0 sleeve=0 --clear client --date 2026-12-30")
+    succeed("restore v1 ada 1 --date 2027-01-06")
+    succeed("restore v2 ada 1 waist sleeve --date 2027-01-07")
+    expect printed("history v2 ada") == [
+      "Step 1, no date",
+      `  client  not taken -> "Ada King"`,
+      "  waist   not taken -> 28.75 in",
+      "  hem     not taken -> +1 cm",
+      "Step 2, 2027-01-05",
+      "  waist   28.75 in -> 17 cm",
+      "  sleeve  not taken -> 0 cm (checked, no change)",
+      "Step 3, 2026-12-30",
+      `  client  "Ada King" -> not taken`,
+      "  hem     +1 cm -> 0 cm (checked, no change)",
+      "Step 4, 2027-01-06",
+      `  client  not taken -> "Ada King"`,
+      "  waist   17 cm -> 28.75 in",
+      "  sleeve  0 cm (checked, no change) -> not taken",
+    ]
+
+    expect shown("v1 ada --step 3") == [
+      "Step 3 of 4, 2026-12-30, shown under version 1",
+      "client  not taken",
+      "waist   17 cm",
+      "sleeve  0 cm (checked, no change)",
+      "#4      not recognized by this version (kept)",
+    ]
+  })
+}
+
+test "restore passes over a value that isn't recognized, and refuses it by name" with scenarios {
+  with_tool(() => {
+    refuse("restore v1 ada 1", 4, "ada: no such file or folder")
+    write_file("other", "version 3\n1 waist length in\n2 sleeve text\n3 hem text")
+    succeed("save other ada waist=28 sleeve=raglan")
+    succeed("edit other ada waist=29 hem=cuffed --clear sleeve")
+    held = "sleeve: at that step it held a value that this version doesn't recognize"
+    refuse("restore v2 ada 1 waist sleeve", 1, held)
+    holds = "hem: it holds a value that this version doesn't recognize, and must keep"
+    refuse("restore v2 ada 1 waist hem", 1, holds)
+    refuse("restore v1 ada 1 waist hem", 1, "hem: this version of the schema has no such field")
+    refuse("restore v2 ada 1 waist waist", 2, "waist: the field is named twice")
+    succeed("restore v2 ada 1")
+    expect shown("other ada") == [
+      "Saved under version 2, shown under version 3",
+      "waist   28 in",
+      "sleeve  not taken",
+      `hem     "cuffed"`,
+    ]
   })
 }
 
@@ -397,6 +475,14 @@ test "whatever cuts off an edit, the record is the old one or the new one" with 
   })
 }
 
+test "whatever cuts off a restore, the record is the old one or the new one" with scenarios {
+  with_tool(() => {
+    succeed("save v2 ada waist=82.5 hem=0")
+    succeed("edit v1 ada sleeve=0 --clear waist")
+    check_all_or_nothing("restore v1 ada 1", reads: looks)
+  })
+}
+
 test "whatever cuts off a first save, the record is whole or isn't there" with scenarios {
   with_tool(() => check_all_or_nothing("save v2 ada waist=82.5 hem=0", reads: looks))
 }
@@ -406,6 +492,7 @@ table Overlapping | arguments: Str {
   new_edit        | "edit v2 ada hem=1 --clear waist"
   old_save        | "save v1 ada waist=70"
   new_save        | "save v2 ada notes=cuffs"
+  restore         | "restore v2 ada 1"
   show            | "show v2 ada"
 }
 

@@ -10,6 +10,8 @@ import ./history as histories { History }
 import ./record as records { Record }
 import ./schemas { Schema }
 
+pub type Edit = change(Changes) | restore(step: Int, names: Set<Text>)
+
 pub data AlreadyExists {}
 
 pub fn load(path: Path) -> History {
@@ -75,7 +77,7 @@ fn created_file(existing: [u8]?, schema: Schema, record: Record, date: Date) -> 
   copy file
 }
 
-pub fn update(path: Path, schema: Schema, changes: Changes, date: Date) {
+pub fn update(path: Path, schema: Schema, asked: Edit, date: Date) {
   // The record is read and replaced in one turn, so no other edit can come in between.
   claim never uses files except [io.update]
   claim io.update.calls.size == 1
@@ -84,32 +86,38 @@ pub fn update(path: Path, schema: Schema, changes: Changes, date: Date) {
 
   io.update(path, existing => {
     claim if succeeds {
-      existing is some(file) and result == edited_file(file, schema, changes, date)
+      existing is some(file) and result == edited_file(file, schema, asked, date)
     }
 
-    claim if existing is some(file) and edited_file(file, schema, changes, date) returns _ {
+    claim if existing is some(file) and edited_file(file, schema, asked, date) returns _ {
       succeeds
     }
 
-    edited_file(existing else fail io.error(path, :missing), schema, changes, date)
+    edited_file(existing else fail io.error(path, :missing), schema, asked, date)
   })
 }
 
-fn edited_file(file: [u8], schema: Schema, changes: Changes, date: Date) -> List<u8> {
+fn edited_file(file: [u8], schema: Schema, asked: Edit, date: Date) -> List<u8> {
   // Any sound record can be edited, whichever version saved it.
-  claim if histories.decode(file) returns before
-      and engine.changed(schema, before.record, changes) returns _ {
+  claim if histories.decode(file) returns before and edited(before, schema, asked) returns _ {
     succeeds
   }
 
   // Only a sound record is replaced, and only by the engine's edit of it.
   claim if succeeds {
     histories.decode(file) returns before
-      and engine.changed(schema, before.record, changes) returns after
+      and edited(before, schema, asked) returns after
       and histories.decode(result).record == after
   }
 
   var history = histories.decode(file)
-  history.advance(engine.changed(schema, history.record, changes), date)
+  history.advance(edited(history, schema, asked), date)
   histories.encode(history, schema)
+}
+
+fn edited(history: History, schema: Schema, asked: Edit) -> Record {
+  match asked {
+    :change(changes) => engine.changed(schema, history.record, changes)
+    :restore(step, names) => engine.restored(schema, history.record, history.at(step).record, names)
+  }
 }
