@@ -2,8 +2,8 @@
 import codec
 import shlex
 import server/scenarios {
-  CommandResult, check_all_or_nothing, check_concurrent, main_host, read_file_bytes, run_command,
-  write_file,
+  CommandResult, check_all_or_nothing, check_concurrent, main_host, read_file, read_file_bytes,
+  run_command, write_file,
 }
 import ./history as histories
 
@@ -464,6 +464,58 @@ test "restore passes over a value that isn't recognized, and refuses it by name"
   })
 }
 
+// ## Computers that aren't updated yet
+
+// The older program's save or edit. It was just these calls, and it knew nothing of a history.
+fn write_as_older(schema_file: Str, changes: Changes) {
+  schema = schemas.parse(read_file(schema_file) else panic("the test wrote it"))
+  var record = records.Record.new(schema.version)
+  if read_file_bytes("ada") is some(file) { record = records.decode(file) }
+  write_file("ada", records.encode(engine.changed(schema, record, changes)))
+}
+
+test "a field can have any tag, even the one that holds the history" with scenarios {
+  tag = each(0, 4_051_113_060, 4_051_113_061, 4_294_967_295)
+  with_tool(() => {
+    write_file("odd", "version 3\n{tag} cuff adjustment cm")
+    succeed("save v1 ada --date 2027-01-01")
+    expect shown("odd ada")[1..] == ["cuff  not taken"]
+    succeed("edit odd ada cuff=0 --date 2027-01-02")
+    write_as_older("odd", parse_changes(["cuff=1"], []))
+    succeed("edit odd ada --clear cuff --date 2027-01-03")
+    succeed("edit v1 ada waist=71 --date 2027-01-04")
+    write_as_older("odd", parse_changes(["cuff=2"], []))
+    succeed("restore odd ada 2 --date 2027-01-05")
+    expect printed("history odd ada") == [
+      "Step 1, 2027-01-01",
+      "Step 2, 2027-01-02",
+      "  cuff  not taken -> 0 cm (checked, no change)",
+      "Step 3, no date",
+      "  cuff  0 cm (checked, no change) -> +1 cm",
+      "Step 4, 2027-01-03",
+      "  cuff  +1 cm -> not taken",
+      "Step 5, 2027-01-04",
+      "  #1  not taken -> not recognized by this version (kept)",
+      "Step 6, no date",
+      "  cuff  not taken -> +2 cm",
+      "Step 7, 2027-01-05",
+      "  cuff  +2 cm -> 0 cm (checked, no change)",
+    ]
+  })
+}
+
+test "an edit that changes nothing frees the history's tag for the older program" with scenarios {
+  with_tool(() => {
+    write_file("odd", "version 3\n4051113061 cuff adjustment cm")
+    succeed("save v1 ada")
+    changes = parse_changes(["cuff=1"], [])
+    expect write_as_older("odd", changes) fails engine.Refusal { reason: :holds_unrecognized, .. }
+    succeed("edit odd ada --clear cuff")
+    write_as_older("odd", changes)
+    expect stored().steps().size == 2
+  })
+}
+
 // ## Crashes, and commands that overlap
 
 const looks: List<Text> = ["show v2 ada", "history v2 ada"]
@@ -661,14 +713,17 @@ fn Shop.report(self, reader: Computer) -> List<Text> {
   lines
 }
 
-// Makes each visit in the program and in the model, and compares what every computer then sees. The
-// first visit that's accepted saves the record, or begins by saving an empty one if it clears.
-fn check_visits(visits: [Visit]) {
+fn write_schemas() {
   for computer in Computer.all {
     lines = computer.columns().map(c => "{c.tag} {c.name.name} {c.holds.name} {c.unit}\n")
     write_file("./{computer.name}", "version {computer.version}\n{lines.join("")}")
   }
+}
 
+// Makes each visit in the program and in the model, and compares what every computer then sees. The
+// first visit that's accepted saves the record, or begins by saving an empty one if it clears.
+fn check_visits(visits: [Visit]) {
+  write_schemas()
   var shop = Shop { saved_under: 1 }, exists = false
   for visit in visits {
     if not exists and visit.requests.any(request => request.input is :clear) {
@@ -716,4 +771,164 @@ test "every computer can change each field of every other's record" with scenari
 
 fn visit_for(computer: Computer, column: Column, input: Input) -> Visit {
   Visit { computer, requests: [Request { name: column.name, input }] }
+}
+
+// ## A model of the history
+// It's written from the ticket's words, and keeps a whole copy of the record for each step.
+
+data Snapshot { date: Text, findings: Map<Int, Finding> }
+data Ledger { shop: Shop, written: List<Snapshot> = [] }
+
+fn Ledger.steps(self) -> List<Snapshot> {
+  if @written.last() is some(last) and last.findings == @shop.findings { return copy @written }
+  @written + [Snapshot { date: "no date", findings: @shop.findings }]
+}
+
+fn Ledger.record(edit self, shop: Shop, date: Str) {
+  if shop.findings != @shop.findings {
+    @written = @steps() + [Snapshot { date, findings: shop.findings }]
+  }
+
+  @shop = shop
+}
+
+fn Ledger.restored(self, computer: Computer, number: Int, named: [Column]) -> Shop {
+  steps = @steps()
+  past = steps.get(number - 1)
+    else fail Refused { message: "ada has no such step. Its last is step {steps.size}" }
+  var shop = Shop { ..@shop, saved_under: computer.version }
+  for column in if named.is_empty() { computer.columns() } else { copy named } {
+    obstacle = if is_foreign(shop.findings, column) {
+      "it holds a value that this version doesn't recognize, and must keep"
+    } else if is_foreign(past.findings, column) {
+      "at that step it held a value that this version doesn't recognize"
+    } else {
+      _ = shop.findings.swap_remove(column.tag)
+      if past.findings.get(column.tag) is some(found) { shop.findings[column.tag] = found }
+      continue
+    }
+
+    if not named.is_empty() { fail refused(column.name, obstacle) }
+  }
+
+  shop
+}
+
+fn is_foreign(findings: Map<Int, Finding>, column: Column) -> Bool {
+  findings.get(column.tag) is some(found) and found.holds != column.holds
+}
+
+fn words_for(findings: Map<Int, Finding>, tag: Int, reader: Computer) -> Text {
+  found = findings.get(tag) else return "not taken"
+  is_known = reader.columns().any(column => column.tag == tag and column.holds == found.holds)
+  if is_known { found.words } else { "not recognized by this version (kept)" }
+}
+
+fn Ledger.report(self, reader: Computer) -> List<Text> {
+  var labels = Map.of(reader.columns(), column => (column.tag, copy column.name.name))
+  for tag in 0..10 { _ = labels.get_or_insert(tag, "#{tag}") }
+
+  var lines = List<Text>(), before = Map<Int, Finding>()
+  for at, step in @steps() {
+    lines.push("Step {at + 1}, {step.date}")
+    changed = labels.filter((tag, _) => before.get(tag) != step.findings.get(tag))
+    width = (changed.map((_, label) => label.size).max() else 0) + 2
+    for tag, label in changed {
+      words = "{words_for(before, tag, reader)} -> {words_for(step.findings, tag, reader)}"
+      lines.push("  {label.pad_end(width)}{words}")
+    }
+
+    before = step.findings
+  }
+
+  lines
+}
+
+// Fields and inputs come from a few that are accepted, so that steps pile up and values come back.
+type Place = Int where 0 <= it <= 4
+type Choice = clear | zero | one
+type Action = update(Choice) | older_update(Choice) | restore(step: Digit, is_named: Bool)
+data Call { computer: Computer, places: (Place, Place), action: Action }
+type Calls = List<Call> where it.size <= 20
+
+// The first place is tag 9, in which no version recognizes another's value.
+fn Call.columns(self) -> List<Column> {
+  columns = @computer.columns().sorted_by(column => column.tag).last_items(5).reversed()
+  Set.of([@places.0, @places.1]).keys().map(place => copy columns[place])
+}
+
+fn Call.visit(self, choice: Choice) -> Visit {
+  input: Input = match choice {
+    :clear => :clear
+    :zero => :zero
+    :one => :number(Number { is_negative: false, whole: 1, places: [] })
+  }
+
+  Visit { computer: @computer, requests: @columns().map(c => Request { name: c.name, input }) }
+}
+
+// Makes the call in the program and in the model.
+fn Ledger.make(edit self, call: Call, date: Str) {
+  common = "{call.computer.name} ada --date {date}"
+  match call.action {
+    :update(choice) => {
+      visit = call.visit(choice)
+      command = "edit {common} {visit.requests.map(request => request.argument()).join(" ")}"
+      shop = @shop.after(visit) catch no { return refuse(command, no.exit_code, no.message) }
+      succeed(command)
+      @record(shop, date)
+    }
+    :older_update(choice) => {
+      change: Change = match choice {
+        :clear => :clear
+        :zero => :set("0")
+        :one => :set("1")
+      }
+
+      @shop = @shop.after(call.visit(choice)) catch _ { return }
+      write_as_older(call.computer.name, Map.of(call.columns(), c => (copy c.name.name, change)))
+    }
+    :restore(step, is_named) => {
+      named = if is_named { call.columns() } else { [] }
+      command = "restore {common} {step} {named.map(column => column.name.name).join(" ")}"
+      shop = @restored(call.computer, step, named) catch no {
+        return refuse(command, no.exit_code, no.message)
+      }
+
+      succeed(command)
+      @record(shop, date)
+    }
+  }
+}
+
+fn Ledger.compare(self, reader: Computer) {
+  expect shown("{reader.name} ada") == @shop.report(reader)
+  expect printed("history {reader.name} ada") == @report(reader)
+  steps = @steps()
+  for at, step in steps {
+    var lines = Shop { ..@shop, findings: step.findings }.report(reader)
+    lines[0] = "Step {at + 1} of {steps.size}, {step.date}, shown under version {reader.version}"
+    expect shown("{reader.name} ada --step {at + 1}") == lines
+  }
+}
+
+test "every computer sees every step, whichever made it" (calls: Calls, is_older: Bool)
+    with scenarios {
+  with_tool(() => {
+    write_schemas()
+    var ledger = Ledger { shop: Shop { saved_under: 1 } }
+    if is_older {
+      write_as_older("oldest", Map())
+    } else {
+      succeed("save oldest ada --date 2027-02-01")
+      ledger.written.push(Snapshot { date: "2027-02-01", findings: Map() })
+    }
+
+    for at, call in calls {
+      ledger.make(call, "2027-01-{(31 - at).zero_pad(2)}")
+      expect printed("history {call.computer.name} ada") == ledger.report(call.computer)
+    }
+
+    for reader in Computer.all { ledger.compare(reader) }
+  })
 }
