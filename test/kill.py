@@ -55,10 +55,18 @@ def kills_leave_a_whole_record():
 
 
 def edits_at_once_are_all_kept():
+    earlier = run("history")
     processes = [start("edit", f"f{tag}=edit {tag}") for tag in FIELDS]
     assert [process.wait() for process in processes] == [0] * len(FIELDS)
     rows = [line.split(maxsplit=1) for line in run("show").splitlines()[1:]]
     assert rows == [[f"f{tag}", f'"edit {tag}"'] for tag in FIELDS]
+
+    # Each is a step of its own, after the steps that were there.
+    history = run("history")
+    assert history.startswith(earlier)
+    added = history[len(earlier) :].splitlines()
+    assert all(line.startswith("Step ") and "no date" not in line for line in added[::2])
+    assert sorted(row.split(" -> ")[1] for row in added[1::2]) == sorted(f'"edit {tag}"' for tag in FIELDS)
 
 
 kills_leave_a_whole_record()

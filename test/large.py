@@ -3,6 +3,7 @@
 import datetime
 import os
 import random
+import resource
 import struct
 import subprocess
 import zlib
@@ -72,3 +73,32 @@ shown = run("show", "schema", "ada")
 assert shown.count("checked, no change") == len(zeroed)
 assert shown.count("not taken") == len(cleared)
 assert shown.count("not recognized") == len(unknown)
+
+printed = run("history", "schema", "ada")
+assert printed.count("not taken -> ") == len(entries) + len(unknown)
+assert printed.count(" -> 0 cm") == len(zeroed) and printed.count(" -> not taken") == len(cleared)
+assert run("show", "schema", "ada", "--step=2").splitlines()[1:] == shown.splitlines()[1:]
+
+run("restore", "schema", "ada", "1", f"--date={DAY}")
+assert record.read_bytes() == file_of(1, entries | unknown | history(*steps, (DAY, entries)))
+
+
+def cpu_seconds(*arguments):
+    before = resource.getrusage(resource.RUSAGE_CHILDREN)
+    run(*arguments)
+    after = resource.getrusage(resource.RUSAGE_CHILDREN)
+    return after.ru_utime + after.ru_stime - before.ru_utime - before.ru_stime
+
+
+# With 10,000 steps, no command takes 20 times as long as it does to show the values with none.
+record.write_bytes(file_of(1, entries))
+allowance = 20 * cpu_seconds("show", "schema", "ada")
+steps = [(DAY, entries)] + [(DAY, {tag: adjustment(0)}) for tag in zeroed[:9_999]]
+record.write_bytes(file_of(1, entries | {tag: adjustment(0) for tag in zeroed[:9_999]} | history(*steps)))
+size = record.stat().st_size
+for command, *rest in ["edit", "f4=0"], ["show"], ["show", "--step=9999"], ["history"], ["restore", "1", "f2"]:
+    spent = cpu_seconds(command, "schema", "ada", *rest)
+    assert spent < allowance, f"{command} took {spent:.2f} s, and is allowed {allowance:.2f} s"
+
+assert run("show", "schema", "ada", "--step=10002").startswith("Step 10002 of 10002, ")
+assert record.stat().st_size - size < 50, "each of the two new steps holds just one value"
