@@ -66,7 +66,9 @@ pub fn changed(schema: Schema, before: Record, changes: Changes) -> Record fails
     }
   }
 
-  claim if succeeds { result.version == schema.version }
+  claim if succeeds {
+    result.version == schema.version and adds_only_values(before, result)
+  }
 
   var updates = Map<Tag, Update>()
   for name, change in changes {
@@ -123,7 +125,9 @@ pub fn restored(schema: Schema, before: Record, past: Record, names: Set<Text>) 
     }
   }
 
-  claim if succeeds { result.version == schema.version }
+  claim if succeeds {
+    result.version == schema.version and adds_only_values(before, result)
+  }
 
   for name in names {
     field = schema.fields.get(name) else fail Refusal { name, reason: :no_such_field }
@@ -132,6 +136,19 @@ pub fn restored(schema: Schema, before: Record, past: Record, names: Set<Text>) 
 
   var updates = Map<Tag, Update>()
   for name, field in schema.fields {
+    invariant every tag, update in updates {
+      schema.names.get(tag) is some(known)
+        and (names.is_empty() or names.has(known))
+        and can_restore(before, past, schema.fields[known])
+        and if update is :put(bytes) { past.get(tag) == bytes } else { past.get(tag) is none }
+    }
+
+    invariant every done, known in schema.fields {
+      if (names.is_empty() or names.has(done)) and can_restore(before, past, known) {
+        _rest.has(done) or updates.has(known.tag)
+      }
+    }
+
     if (names.is_empty() or names.has(name)) and obstacle(before, past, field) is none {
       updates[field.tag] = if past.get(field.tag) is some(bytes) {
         :put(copy bytes)
@@ -156,6 +173,15 @@ fn obstacle(before: Record, past: Record, field: Field) -> Reason? {
 
 spec fn can_restore(before: Record, past: Record, field: Field) -> Bool {
   read(before, field) is not :unrecognized and read(past, field) is not :unrecognized
+}
+
+// Whatever is new is a value that this program understands.
+pub spec fn adds_only_values(before: Record, after: Record) -> Bool {
+  every tag: Tag {
+    after.get(tag) == before.get(tag)
+      or after.get(tag) is not some(bytes)
+      or values.decode(bytes) is not none
+  }
 }
 
 // No version number comes into this.

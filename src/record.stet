@@ -92,6 +92,42 @@ fn position(entries: [Entry], tag: Tag) -> Size {
   entries.partition_point(entry => entry.tag < tag)
 }
 
+// A record is nothing more than its version and its values.
+pub proof fn same_values_same_record(first: Record, second: Record) {
+  claim if first.version == second.version
+      and (every tag: Tag { first.get(tag) == second.get(tag) }) {
+    first == second
+  }
+
+  if every tag: Tag { first.get(tag) == second.get(tag) } {
+    prove every entry in first.entries {
+      second.get(entry.tag) == entry.value and second.entries.has(entry)
+    }
+
+    prove every entry in second.entries {
+      first.get(entry.tag) == entry.value and first.entries.has(entry)
+    }
+
+    same_entries_same_order(first.entries, second.entries)
+  }
+}
+
+proof fn same_entries_same_order(first: [Entry], second: [Entry]) {
+  require are_in_order(first), are_in_order(second)
+  require every entry in first { second.has(entry) }
+  require every entry in second { first.has(entry) }
+
+  claim first == second
+
+  if first.size > 0 {
+    prove second.has(first[0]) and first.has(second[0])
+    prove first[0] == second[0]
+    same_entries_same_order(first[1..], second[1..])
+  } else if second.size > 0 {
+    prove first.has(second[0])
+  }
+}
+
 // ## The bytes
 
 spec fn entry_bytes(entry: Entry) -> List<u8> {

@@ -21,16 +21,36 @@ pub spec fn lead_to(steps: [Step], record: Record) -> Bool {
   every tag: Tag { record.get(tag) == value_after(steps, tag) }
 }
 
+// The order of a step's updates makes no difference.
+pub proof fn equal_steps_leave_equal_values(first: [Step], second: [Step], tag: Tag) {
+  claim if first == second { value_after(first, tag) == value_after(second, tag) }
+}
+
 pub fn replay(steps: [Step], version: Version) -> Record {
   claim lead_to(steps, result) and result.version == version
 
   // Applying each step by itself would go over the whole record each time.
   var latest = Map<Tag, Update>()
-  for step in steps { play(edit latest, step) }
+  for at, step in steps {
+    invariant sums_up(latest, steps[..at])
+
+    play(edit latest, step)
+  }
 
   var record = Record.new(version)
   record.apply(latest)
   record
+}
+
+// These updates alone would leave the same values as the steps do.
+spec fn sums_up(latest: Updates, steps: [Step]) -> Bool {
+  every tag: Tag {
+    if latest.get(tag) is some(:put(value)) {
+      value_after(steps, tag) == value
+    } else {
+      value_after(steps, tag) is none
+    }
+  }
 }
 
 fn play(edit latest: Updates, step: Step) {
@@ -50,7 +70,10 @@ pub fn revisions(steps: [Step]) -> List<List<Revision>> {
   claim every at, revised in result { are_revisions(revised, steps[..at], steps[at]) }
 
   var all = List<List<Revision>>(), latest = Map<Tag, Update>()
-  for step in steps {
+  for at, step in steps {
+    invariant sums_up(latest, steps[..at]) and all.size == at
+    invariant every i, revised in all { are_revisions(revised, steps[..i], steps[i]) }
+
     all.push(step.updates.map((tag, update) => Revision {
       tag,
       before: value_of(latest.get(tag) else :remove),
@@ -87,11 +110,34 @@ pub fn difference(before: Record, after: Record) -> Updates {
   }
 
   var updates = Map<Tag, Update>()
-  for entry in after.entries {
+  for at, entry in after.entries {
+    invariant every tag, update in updates {
+      update is :put(value) and after.get(tag) == value and before.get(tag) != value
+    }
+
+    invariant every done in after.entries[..at] {
+      updates.has(done.tag) or before.get(done.tag) == done.value
+    }
+
     if before.get(entry.tag) != entry.value { updates[entry.tag] = :put(entry.value) }
   }
 
-  for entry in before.entries {
+  for at, entry in before.entries {
+    invariant every tag, update in updates {
+      match update {
+        :put(value) => after.get(tag) == value and before.get(tag) != value
+        :remove => after.get(tag) is none and before.get(tag) is not none
+      }
+    }
+
+    invariant every done in after.entries {
+      updates.has(done.tag) or before.get(done.tag) == done.value
+    }
+
+    invariant every done in before.entries[..at] {
+      updates.has(done.tag) or after.get(done.tag) is not none
+    }
+
     if after.get(entry.tag) is none { updates[entry.tag] = :remove }
   }
 

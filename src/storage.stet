@@ -41,11 +41,15 @@ pub fn create(path: Path, schema: Schema, changes: Changes, date: Date) {
   claim before io.update(target, _, _, _) { target == path }
   claim succeeds == (io.update returned _)
 
-  // What's saved is the engine's edit of an empty record.
-  claim before created_file(_, _, saved, dated) {
+  // What's saved is the engine's edit of an empty record, with one step that gives it.
+  claim before created_file(_, saved, file) {
     engine.changed(schema, Record.new(schema.version), changes) returns record
       and saved == record
-      and dated == date
+      and any first: History {
+        histories.is_file_of(file, first)
+          and first.record == record
+          and histories.is_first(first.written, record, date)
+      }
   }
 
   // Nothing but the engine, the disk or a file that's in the way can stop it.
@@ -54,27 +58,30 @@ pub fn create(path: Path, schema: Schema, changes: Changes, date: Date) {
   }
 
   record = engine.changed(schema, Record.new(schema.version), changes)
+  file = histories.encode(History(record, date), schema)
   io.update(path, existing => {
-    claim if succeeds { result == created_file(existing, schema, record, date) }
-    claim if created_file(existing, schema, record, date) returns _ { succeeds }
+    claim if succeeds { result == created_file(existing, record, file) }
+    claim if created_file(existing, record, file) returns _ { succeeds }
 
-    created_file(existing, schema, record, date)
+    created_file(existing, record, file)
   })
 }
 
-fn created_file(existing: [u8]?, schema: Schema, record: Record, date: Date) -> List<u8> {
+fn created_file(existing: [u8]?, record: Record, file: [u8]) -> List<u8> {
+  claim if existing is none { succeeds and result == file }
+
   // Whatever is there already, even a damaged file, keeps its bytes.
-  claim if existing is some(file) {
-    succeeds == (histories.decode(file) returns found and found.record == record)
-      and if succeeds { result == file }
+  claim if existing is some(bytes) {
+    succeeds == (histories.decode(bytes) returns found and found.record == record)
+      and if succeeds { result == bytes }
   }
 
   // Nobody is told that a record is there when all that's there is a damaged file.
   claim if fails AlreadyExists(_) { existing is some(bytes) and records.decode(bytes) returns _ }
 
-  file = existing else return histories.encode(History(record, date), schema)
-  if histories.decode(file).record != record { fail AlreadyExists {} }
-  copy file
+  bytes = existing else return copy file
+  if histories.decode(bytes).record != record { fail AlreadyExists {} }
+  copy bytes
 }
 
 pub fn update(path: Path, schema: Schema, asked: Edit, date: Date) {
@@ -103,11 +110,22 @@ fn edited_file(file: [u8], schema: Schema, asked: Edit, date: Date) -> List<u8> 
     succeeds
   }
 
-  // Only a sound record is replaced, and only by the engine's edit of it.
+  // Only a sound record is replaced, and only by the engine's edit of it, with a step for that.
   claim if succeeds {
     histories.decode(file) returns before
-      and edited(before, schema, asked) returns after
-      and histories.decode(result).record == after
+      and edited(before, schema, asked) returns record
+      and any after: History {
+        histories.is_file_of(result, after)
+          and after.record == record
+          and histories.follows(after, before, date)
+      }
+  }
+
+  // Whatever is asked, and under any schema, no step that has been written is changed or lost.
+  claim if succeeds {
+    histories.decode(file) returns before and any after: History {
+      histories.is_file_of(result, after) and histories.extends(after.written, before.written)
+    }
   }
 
   var history = histories.decode(file)
@@ -116,6 +134,23 @@ fn edited_file(file: [u8], schema: Schema, asked: Edit, date: Date) -> List<u8> 
 }
 
 fn edited(history: History, schema: Schema, asked: Edit) -> Record {
+  // The engine's claims hold of the record as it stands, and of the step that was asked for.
+  claim match asked {
+    :change(changes) => if engine.changed(schema, history.record, changes) returns after {
+      succeeds and result == after
+    } else {
+      fails
+    }
+    :restore(step, names) => if history.at(step) returns past
+        and engine.restored(schema, history.record, past.record, names) returns after {
+      succeeds and result == after
+    } else {
+      fails
+    }
+  }
+
+  claim if succeeds { engine.adds_only_values(history.record, result) }
+
   match asked {
     :change(changes) => engine.changed(schema, history.record, changes)
     :restore(step, names) => engine.restored(schema, history.record, history.at(step).record, names)
