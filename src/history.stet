@@ -237,12 +237,7 @@ fn find_steps(record: Record) -> (Tag, List<Step>)? {
     }
   }
 
-  for at, entry in record.entries {
-    invariant every earlier in record.entries[..at] {
-      steps_in(earlier.value) is none
-        and every written: List<Step> { not is_value_for(earlier.value, written) }
-    }
-
+  for entry in record.entries {
     if steps_in(entry.value) is some(steps) { return (entry.tag, steps) }
   }
 

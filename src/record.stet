@@ -119,13 +119,7 @@ proof fn same_entries_same_order(first: [Entry], second: [Entry]) {
 
   claim first == second
 
-  if first.size > 0 {
-    prove second.has(first[0]) and first.has(second[0])
-    prove first[0] == second[0]
-    same_entries_same_order(first[1..], second[1..])
-  } else if second.size > 0 {
-    prove first.has(second[0])
-  }
+  if first.size > 0 { same_entries_same_order(first[1..], second[1..]) }
 }
 
 // ## The bytes

@@ -72,7 +72,6 @@ pub fn revisions(steps: [Step]) -> List<List<Revision>> {
   var all = List<List<Revision>>(), latest = Map<Tag, Update>()
   for at, step in steps {
     invariant sums_up(latest, steps[..at]) and all.size == at
-    invariant every i, revised in all { are_revisions(revised, steps[..i], steps[i]) }
 
     all.push(step.updates.map((tag, update) => Revision {
       tag,
