@@ -1,7 +1,12 @@
 # Notes
 
 ## Open questions
-None.
+1. Should `copy` replace a COPY that has a history? The ticket says that the new copy takes the old
+   one's place, but rule 10 says that no command loses a written step. For now it's refused with exit
+   1, and you have to remove the file first. That protects the record itself and other clients'
+   records, but it also stops at a copy that this program has since changed, or one made with `cp`.
+2. Should `copy` replace a damaged COPY? Rule 5 says that a damaged file is never saved over, so for
+   now it's refused with exit 3. So is any file that isn't a record, even an empty one.
 
 ## Rules that must always hold
 1. Any version of the schema can open a record that any other version wrote.
@@ -25,6 +30,9 @@ None.
     not taken.
 13. The program from before there was a history can still show and edit every record, and keeps its
     history. This one accepts all of its schemas and records, and can set a field with any tag.
+14. A copy has exactly the values that the record has now, and no trace of earlier ones.
+15. If copying is cut off, COPY is either just as it was or the whole new copy. Rule 4's exception
+    for a FAT or exFAT disk applies here too.
 
 ## Other rules
 - An empty value, as in `waist=`, is refused, since it could mean zero or not taken.
@@ -41,13 +49,14 @@ None.
   set or cleared. The record's other fields can still be edited.
 - Repeating a `save` succeeds, and changes nothing, if the record has just those values and that
   version, whatever its history and whatever date is given.
-- A `save`, an `edit` or a `restore` waits for another of the same record to finish, with no time limit.
-- An edit follows a symbolic link. It breaks a hard link, whose other names keep the old record.
+- A command that writes a file waits for any other that's writing it to finish, with no time limit.
+- An edit or a copy follows a symbolic link. It breaks a hard link, whose other names keep the old record.
 - A record remembers the version that last saved it. That's shown, and decides nothing. An edit or a
   restore that changes no value still sets it, and adds no step.
 - A damaged file isn't repaired or partly shown. `restore` can't mend it either. Get it back from a
   backup, or remove it and save a new one.
-- After exit code 4, a save, an edit or a restore may have been made in full. It's safe to run it again.
+- After exit code 4, a save, an edit, a restore or a copy may have been made in full. It's safe to run
+  it again.
 - A schema's lines end with LF or CR LF. Any other line break inside one is refused, even in a comment.
 - A field's name can't begin with `-`, or contain `=`, `#`, a control character, a direction mark or
   a space, even a no-break or zero-width one.
@@ -63,3 +72,6 @@ None.
   `restore` that has no `--date` is refused with exit 2, since a step's date can't be corrected.
 - A value that isn't a whole history is kept as one that's not recognized, whatever its tag and
   however it begins.
+- If both of `copy`'s files are at fault, a COPY that can't be reached is reported first, then RECORD,
+  and then what COPY holds.
+- Copying a record that has no history onto itself succeeds, and changes nothing.
