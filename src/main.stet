@@ -16,7 +16,7 @@ import ./storage
 claim never uses files except [files.read, io.update]
 
 // Nor does a write get round the claims on these functions, as a new command's might.
-claim never uses files except [files.read, storage.create, storage.update]
+claim never uses files except [files.read, storage.create, storage.update, storage.copy_record]
 claim never uses files except [files.read, execute]
 
 // Saves, edits and shows a tailor's fitting measurements.
@@ -29,6 +29,7 @@ type Command =
   | history(schema: cli.File, record: cli.File)        // print every step of a record
   // put the named fields, or all of them, back as step N left them
   | restore(schema: cli.File, record: cli.File, n: Text, names: List<Text>, Dating)
+  | duplicate(record: cli.File, Copying)  // write a record to COPY, without its history
 
 data Dating {
   date: Date?,  // the step's date, if it isn't today
@@ -43,7 +44,9 @@ data Showing {
   step: Text?,  // show the record as this step left it
 }
 
-Command is cli.Cli { change as "edit" }
+data Copying { target: cli.File }
+
+Command is cli.Cli { change as "edit", duplicate as "copy" }
 Dating is cli.Cli { date as "--date YYYY-MM-DD" }
 
 Editing is cli.Cli {
@@ -52,6 +55,7 @@ Editing is cli.Cli {
 }
 
 Showing is cli.Cli { step as "--step N" }
+Copying is cli.Cli { target as "COPY" }
 
 table Outcome | exit_code: u8 {
   refused     | 1
@@ -80,7 +84,7 @@ fn main() -> u8 {
 fn run(command: Command) fails Failure {
   file = match command {
     :save(_, record, _, _) | :change(_, record, _, _) | :restore(_, record, _, _, _) => record
-    :show(_, record, _) | :history(_, record) => record
+    :show(_, record, _) | :history(_, record) | :duplicate(record, _) => record
   }
 
   execute(command) catch e {
@@ -96,7 +100,7 @@ fn run(command: Command) fails Failure {
         message: "{file.text()} has no such step. Its last is step {missing.step_count}",
       }
       envelope.Damage(damage) => damaged(file, damage.message)
-      records.Malformed(_) => damaged(file, "its entries are malformed")
+      records.Malformed(_) => malformed(file)
       io.Error(error) => Failure { outcome: :io_failed, message: error.unquoted() }
     }
   }
@@ -128,19 +132,25 @@ fn execute(command: Command) {
     }
   }
 
-  claim storage.create.calls.size + storage.update.calls.size <= 1
+  claim before storage.copy_record(from, to) {
+    command is :duplicate(file, options) and from == file.path() and to == options.target.path()
+  }
+
+  claim storage.create.calls.size + storage.update.calls.size + storage.copy_record.calls.size <= 1
 
   // Leaving out the record is a mistake in the command line, whatever else is wrong.
   claim if lacks_record(command) {
     fails Failure { outcome: :bad_usage, .. } and io.update never called
   }
 
-  // A measurement never ends up as a file's name, unless its field's name has a slash.
+  // A measurement never ends up as a file's name, unless its field's name has a slash. A copy takes
+  // no measurements.
   claim before io.update(_, _, _, _) {
-    (command is :save(_, file, _, _) | :change(_, file, _, _) | :restore(_, file, _, _, _))
-      and every name: Text, change: Change {
-        if sets(file.text(), name, change) { name.has('/') }
-      }
+    command is :duplicate(_, _)
+      or ((command is :save(_, file, _, _) | :change(_, file, _, _) | :restore(_, file, _, _, _))
+        and every name: Text, change: Change {
+          if sets(file.text(), name, change) { name.has('/') }
+        })
   }
 
   // A command that succeeds has done its job.
@@ -148,6 +158,7 @@ fn execute(command: Command) {
     match command {
       :save(_, _, _, _) => storage.create returned _
       :change(_, _, _, _) | :restore(_, _, _, _, _) => storage.update returned _
+      :duplicate(_, _) => storage.copy_record returned _
       :show(schema_file, file, options) => any load_schema(source) returned schema {
         any storage.load(path) returned history {
           source == schema_file and path == file.path() and match options.step {
@@ -179,6 +190,7 @@ fn execute(command: Command) {
       or histories.History.at failed
       or storage.create failed
       or storage.update failed
+      or storage.copy_record failed
       or storage.load failed
       or io.with_stdout failed
       or (command is :change(_, _, values, options)
@@ -206,6 +218,11 @@ fn execute(command: Command) {
     :restore(schema, record, step, names, options) => {
       asked = storage.Edit.restore(parse_step(step), parse_names(names))
       storage.update(record.path(), load_schema(schema), asked, date_or_today(options.date))
+    }
+    :duplicate(record, options) => {
+      storage.copy_record(record.path(), options.target.path()) catch storage.InTheWay(reason) {
+        fail in_the_way(options.target, reason)
+      }
     }
     :show(schema, record, options) => {
       text = if options.step is some(typed) {
@@ -340,8 +357,21 @@ fn explain(refusal: engine.Refusal) -> Text {
   "{refusal.name}: {reason}"
 }
 
+fn in_the_way(file: cli.File, reason: storage.InTheWay) -> Failure {
+  match reason {
+    :has_history => Failure {
+      outcome: :refused,
+      message: "{file.text()} has a history, which would be lost. Copy to another name",
+    }
+    :damaged(damage) => damaged(file, damage.message)
+    :malformed => malformed(file)
+  }
+}
+
 fn bad_usage(message: Str) -> Failure { Failure { outcome: :bad_usage, message } }
 
 fn damaged(file: cli.File, reason: Str) -> Failure {
   Failure { outcome: :damaged, message: "{file.text()} is damaged: {reason}" }
 }
+
+fn malformed(file: cli.File) -> Failure { damaged(file, "its entries are malformed") }

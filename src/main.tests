@@ -107,6 +107,7 @@ test "every command reports every kind of damage, and leaves the file as it is" 
   harm = each(Harm.all)
   with_tool(() => {
     succeed("save v1 ada waist=80")
+    succeed("save v1 bo")
     damaged = harm.done_to(read_file_bytes("ada") else panic("it was just saved"))
     write_file("ada", damaged)
     commands = [
@@ -116,6 +117,9 @@ test "every command reports every kind of damage, and leaves the file as it is" 
       "restore v1 ada 1",
       "edit v1 ada waist=81",
       "save v1 ada waist=80",
+      "copy ada workshop",
+      "copy bo ada",
+      "copy ada ada",
     ]
     for command in commands {
       result = run_command(command)
@@ -513,6 +517,93 @@ test "an edit that changes nothing frees the history's tag for the older program
     succeed("edit odd ada --clear cuff")
     write_as_older("odd", changes)
     expect stored().steps().size == 2
+  })
+}
+
+// ## A copy for the workshop
+
+test "a copy has the values as they stand, and takes the last copy's place" with scenarios {
+  with_tool(() => {
+    write_file("v1", "{with_client}4 notes text")
+    write_file("v2", with_hem.replace("4 hem", "4 notes text\n5 hem"))
+    succeed("save v2 ada 'client=Ada King' waist=28.75 'notes=slow to pay' hem=0 --date 2027-01-04")
+    succeed("edit v1 ada waist=74 --clear notes --date 2027-01-05")
+    before = read_file_bytes("ada")
+    succeed("copy ada order=17")
+    expect read_file_bytes("ada") == before
+    expect read_file_bytes("order=17") is some(file) and not file.contains("slow to pay")
+    expect printed("history v2 order=17") == [
+      "Step 1, no date",
+      `  client  not taken -> "Ada King"`,
+      "  waist   not taken -> 74 cm",
+      "  hem     not taken -> 0 cm (checked, no change)",
+    ]
+
+    succeed("edit v1 ada sleeve=-1.5 --clear waist --date 2027-01-06")
+    succeed("copy ada order=17")
+    expect shown("v2 order=17") == [
+      "Saved under version 1, shown under version 2",
+      `client  "Ada King"`,
+      "waist   not taken",
+      "sleeve  -1.5 cm",
+      "notes   not taken",
+      "hem     0 cm (checked, no change)",
+    ]
+  })
+}
+
+test "a copy is the older program's file, wherever the history was kept" with scenarios {
+  tag = each(0, 4_051_113_060, 4_051_113_061, 4_294_967_295)
+  with_tool(() => {
+    write_file("odd", "version 3\n1 waist length cm\n{tag} cuff adjustment cm")
+    write_as_older("odd", parse_changes(["cuff=0"], []))
+    succeed("save v1 ./year=2027 waist=71")
+    succeed("edit odd ./year=2027 cuff=0 --clear waist")
+    succeed("TZ=Nowhere/Land copy year=2027 workshop")  // It needs no date.
+    expect read_file_bytes("workshop") == read_file_bytes("ada")
+  })
+}
+
+test "a copy that fails names the file at fault, and writes nothing" with scenarios {
+  exists = each(true, false)
+  with_tool(() => {
+    succeed("save v1 bo waist=71")
+    if exists { succeed("copy bo ada") }
+    write_file("torn.fit", "FIT1")
+    refuse("copy torn.fit ada", 3, "torn.fit is damaged: it has been cut short or added to")
+    refuse("copy gone.fit ada", 4, "gone.fit: no such file or folder")
+    refuse("copy bo outbox/ada", 4, "outbox/ada: no such file or folder")
+    refuse("copy bo v1", 3, "v1 is damaged: it doesn't begin as a fitting record does")
+    expect read_file("v1") == v1
+  })
+}
+
+test "copy takes two names and nothing else" with scenarios {
+  arguments = each("", "ada", "ada bo cy", "v1 ada bo", "ada bo --date 2027-01-05")
+  with_tool(() => {
+    succeed("save v1 ada waist=71")
+    result = run_command("copy {arguments}")
+    expect result.exit_code == 2 and result.stdout == "" and result.stderr != ""
+    expect read_file_bytes("bo") is none
+  })
+}
+
+test "a copy never takes the place of a history, even an edited copy's" with scenarios {
+  lost = "has a history, which would be lost. Copy to another name"
+  with_tool(() => {
+    succeed("save v1 bo waist=71")
+    succeed("copy bo ada")
+    succeed("copy ada ada")
+    refuse("copy ada bo", 1, "bo {lost}")
+    succeed("edit v1 ada waist=72 --date 2027-01-05")
+    refuse("copy bo ada", 1, "ada {lost}")
+    refuse("copy ada ./ada", 1, "./ada {lost}")
+    expect printed("history v1 ada") == [
+      "Step 1, no date",
+      "  waist  not taken -> 71 cm",
+      "Step 2, 2027-01-05",
+      "  waist  71 cm -> 72 cm",
+    ]
   })
 }
 

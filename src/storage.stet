@@ -6,6 +6,7 @@
 import io
 import time { Date }
 import ./engine { Changes }
+import ./envelope
 import ./history as histories { History }
 import ./record as records { Record }
 import ./schemas { Schema }
@@ -13,6 +14,9 @@ import ./schemas { Schema }
 pub type Edit = change(Changes) | restore(step: Int, names: Set<Text>)
 
 pub data AlreadyExists {}
+
+// Why a copy can't take a file's place.
+pub type InTheWay = has_history | damaged(envelope.Damage) | malformed
 
 pub fn load(path: Path) -> History {
   claim never uses files except [files.read]
@@ -155,4 +159,31 @@ fn edited(history: History, schema: Schema, asked: Edit) -> Record {
     :change(changes) => engine.changed(schema, history.record, changes)
     :restore(step, names) => engine.restored(schema, history.record, history.at(step).record, names)
   }
+}
+
+// Writes a record as it stands to another file, without its history.
+pub fn copy_record(from: Path, to: Path) {
+  claim never uses files except [files.read, io.update]
+  claim io.update.calls.size == 1
+  claim before io.update(target, _, _, _) { target == to }
+  claim succeeds == (io.update returned _)
+
+  // The record is read during the copy's turn. If it were read earlier, its values might replace a
+  // later copy's, or undo an edit when both paths lead to one file.
+  io.update(to, existing => copied_file(existing, load(from).record))
+}
+
+fn copied_file(existing: [u8]?, record: Record) -> List<u8> {
+  if existing is some(bytes) {
+    found = histories.decode(bytes) catch e {
+      fail match e {
+        envelope.Damage(damage) => InTheWay.damaged(damage)
+        records.Malformed(_) => InTheWay.malformed
+      }
+    }
+
+    if not found.written.is_empty() { fail InTheWay.has_history }
+  }
+
+  records.encode(record)
 }
