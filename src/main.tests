@@ -630,6 +630,16 @@ test "whatever cuts off a first save, the record is whole or isn't there" with s
   with_tool(() => check_all_or_nothing("save v2 ada waist=82.5 hem=0", reads: looks))
 }
 
+test "whatever cuts off a copy, the file is as it was or is the whole new copy" with scenarios {
+  exists = each(true, false)
+  with_tool(() => {
+    succeed("save v2 bo waist=82.5 hem=0 notes=cuffs")
+    if exists { succeed("copy bo ada") }
+    succeed("edit v1 bo sleeve=0 --clear waist")
+    check_all_or_nothing("copy bo ada", reads: looks)
+  })
+}
+
 table Overlapping | arguments: Str {
   old_edit        | "edit v1 ada sleeve=0 waist=80"
   new_edit        | "edit v2 ada hem=1 --clear waist"
@@ -644,6 +654,21 @@ test "two commands at once act as if one ran after the other" with scenarios {
   with_tool(() => {
     if exists { succeed("save v2 ada waist=82.5") }
     check_concurrent(first.arguments, second.arguments, reads: looks)
+  })
+}
+
+test "a copy loses nothing that another command writes to its file meanwhile" with scenarios {
+  copying = "copy {each("bo", "ada")} ada"
+  (other, exists) =
+    each(("save v1 ada waist=70", false), ("edit v1 ada sleeve=0", true), ("copy cy ada", true))
+
+  is_first = each(true, false)
+  with_tool(() => {
+    succeed("save v2 bo hem=0")
+    succeed("save v2 cy hem=1")
+    if exists { write_as_older("v1", Map()) }
+    (first, second) = if is_first { (copying[..], other) } else { (other, copying[..]) }
+    check_concurrent(first, second, reads: looks)
   })
 }
 
@@ -1021,5 +1046,10 @@ test "every computer sees every step, whichever made it" (calls: Calls, is_older
     }
 
     for reader in Computer.all { ledger.compare(reader) }
+
+    // Its copy is the same record, with no step written.
+    succeed("copy ada workshop")
+    write_file("ada", read_file_bytes("workshop") else panic("it was just copied"))
+    for reader in Computer.all { Ledger { shop: ledger.shop }.compare(reader) }
   })
 }

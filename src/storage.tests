@@ -1,6 +1,7 @@
 import system { FakeDisk }
 import ./engine { Change }
 import ./envelope
+import ./helpers { record_of }
 
 with Fs, Disk, FileInfo, FileControl = FakeDisk.new()
 
@@ -65,4 +66,13 @@ test "creating is repeated for the values and the version alone, whatever the hi
   later = schemas.parse("version 2\n1 waist length cm")
   expect create("ada", later, waist("80"), day) fails AlreadyExists {}
   expect io.read("ada") == before
+}
+
+test "a copy keeps a value that looks like a history, in part or in whole" {
+  create("bo", schema(), waist("80"), day)
+  steps = records.decode(io.read("bo")).entries[1]
+  value = each(copy steps.value[..steps.value.size - 1], steps.value)
+  Fs.files["ada"] = records.encode(record_of(1, [(steps.tag, steps.value), (steps.tag + 1, value)]))
+  copy_record("ada", "workshop")
+  expect io.read("workshop") == records.encode(record_of(1, [(steps.tag + 1, value)]))
 }

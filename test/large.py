@@ -69,6 +69,9 @@ zeros = {tag: adjustment(0) for tag in zeroed}
 steps = (None, dict(sorted((entries | unknown).items()))), (DAY, zeros | dict.fromkeys(cleared))
 assert record.read_bytes() == file_of(1, zeros | unknown | history(*steps))
 
+run("copy", "ada", "workshop")
+assert Path("workshop").read_bytes() == file_of(1, zeros | unknown)
+
 shown = run("show", "schema", "ada")
 assert shown.count("checked, no change") == len(zeroed)
 assert shown.count("not taken") == len(cleared)
@@ -81,6 +84,8 @@ assert run("show", "schema", "ada", "--step=2").splitlines()[1:] == shown.splitl
 
 run("restore", "schema", "ada", "1", f"--date={DAY}")
 assert record.read_bytes() == file_of(1, entries | unknown | history(*steps, (DAY, entries)))
+run("copy", "ada", "workshop")
+assert Path("workshop").read_bytes() == file_of(1, entries | unknown)
 
 
 def cpu_seconds(*arguments):
@@ -100,5 +105,6 @@ for command, *rest in ["edit", "f4=0"], ["show"], ["show", "--step=9999"], ["his
     spent = cpu_seconds(command, "schema", "ada", *rest)
     assert spent < allowance, f"{command} took {spent:.2f} s, and is allowed {allowance:.2f} s"
 
+assert cpu_seconds("copy", "ada", "cutter") < allowance
 assert run("show", "schema", "ada", "--step=10002").startswith("Step 10002 of 10002, ")
 assert record.stat().st_size - size < 50, "each of the two new steps holds just one value"

@@ -30,3 +30,26 @@ for slip in 'save ../v1 waist=81' 'edit ../v1 waist=80'; do
 done
 "$PROGRAM" show ../v1 waist=80 | grep -qx 'sleeve  0 cm (checked, no change)'
 test "$(ls -A | tr '\n' ' ')" = 'ada waist=80 '
+
+# A copy can go to another folder, and take the place of the last one there.
+mkdir ../outbox
+"$PROGRAM" copy waist=80 ../outbox/order=17
+"$PROGRAM" copy ada ../outbox/order=17
+"$PROGRAM" show ../v2 ../outbox/order=17 | diff - ../out
+
+# One that fails leaves nothing behind, and no link lets it strip the record of its history.
+copy_fails() {
+  code=0
+  "$PROGRAM" copy "$2" "$3" || code=$?
+  test "$code" = "$1"
+}
+cp ada ../backup
+ln -s clients/ada ../link
+copy_fails 1 ada ../link
+copy_fails 1 ../link ada
+copy_fails 3 ../v1 ../outbox/ada
+copy_fails 4 gone ../outbox/ada
+copy_fails 4 ada ../outbox/gone/ada
+copy_fails 4 ada ../outbox
+cmp ada ../backup
+test "$(ls -A ../outbox)" = order=17
