@@ -293,6 +293,15 @@ pub proof fn reads_back(history: History, schema: Schema) {
   claim if encode(history, schema) returns file { is_same(decode(file), history) }
 }
 
+// A file of just the values, as a copy is, reads back as those values, with one undated step. Only
+// a forged file can have a second history among its values.
+pub proof fn values_alone_read_back(file: [u8], record: Record) {
+  require records.is_file_of(file, record), every tag: Tag { steps_in(record.get(tag)) is none }
+
+  claim decode(file).record == record and decode(file).written.is_empty()
+  claim decode(file).steps() is [only] and only.date is none
+}
+
 // The older program's edit is the engine's, of all that's stored. It leaves the steps to be found.
 pub proof fn older_edit_keeps_steps(
   history: History,

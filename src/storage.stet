@@ -170,10 +170,29 @@ pub fn copy_record(from: Path, to: Path) {
 
   // The record is read during the copy's turn. If it were read earlier, its values might replace a
   // later copy's, or undo an edit when both paths lead to one file.
-  io.update(to, existing => copied_file(existing, load(from).record))
+  io.update(to, existing => {
+    claim if succeeds {
+      any load(path) returned history {
+        path == from and result == copied_file(existing, history.record)
+      }
+    }
+
+    claim if fails { load failed or copied_file failed }
+
+    copied_file(existing, load(from).record)
+  })
 }
 
 fn copied_file(existing: [u8]?, record: Record) -> List<u8> {
+  // It has these values and this version, and nothing more.
+  claim if succeeds { records.is_file_of(result, record) }
+
+  // It never replaces a damaged file or a written step, and nothing else is in its way.
+  claim succeeds == match existing {
+    none => true
+    some(bytes) => histories.decode(bytes) returns found and found.written.is_empty()
+  }
+
   if existing is some(bytes) {
     found = histories.decode(bytes) catch e {
       fail match e {
@@ -186,4 +205,16 @@ fn copied_file(existing: [u8]?, record: Record) -> List<u8> {
   }
 
   records.encode(record)
+}
+
+// Nobody can tell from a copy what the record used to hold, or what the copy replaced.
+pub proof fn copy_hides_the_past(first: History, second: History, replaced: [u8]?) {
+  require first.record.version == second.record.version
+  require every tag: records.Tag { first.record.get(tag) == second.record.get(tag) }
+
+  claim if copied_file(replaced, first.record) returns file {
+    file == copied_file(none, second.record)
+  }
+
+  records.same_values_same_record(first.record, second.record)
 }
