@@ -5,7 +5,7 @@ of a save.
 
 Before you choose where to keep your records, know that the disk matters in two ways:
 - **On a FAT or exFAT disk, as many USB sticks are, a power cut during a save, an edit or a
-  restore can lose the record.**
+  restore can lose the record.** One during `copy` can lose both the old copy and the new.
 - **Edits of one file from several computers at once depend on the shared disk's locks.** If those
   don't work between the computers, an edit can be lost. Edits on one computer take turns.
 
@@ -33,14 +33,15 @@ none. `show` lists a stored tag that the schema doesn't have by its number, as `
 In case you forget the record's name, as in `fitting save v1.schema waist=80 sleeve=0`, `save`, `edit`
 and `restore` refuse a record that has an `=` with no `/` before it. That's a mistake in the command
 line, and no file is made or changed. If it really is the name, put `./` in front, as in `./waist=80`
-or `./year=2027/ada.fit`. `shop/year=2027/ada.fit` needs none, and `show` and `history` take any name.
-The rule doesn't catch the slip when the first field's name has a `/` in it, as in `in/seam=80`.
+or `./year=2027/ada.fit`. `shop/year=2027/ada.fit` needs none, and `show`, `history` and `copy` take
+any name. The rule doesn't catch the slip when the first field's name has a `/` in it, as in
+`in/seam=80`.
 
 | Exit code | Meaning |
 |-|-|
-| 1 | Refused: an unknown field, a bad value, a value that has to be kept, a record that exists, or a step that doesn't |
+| 1 | Refused: an unknown field, a bad value, a value that has to be kept, a record that exists, a step that doesn't, or a history that a copy would replace |
 | 2 | A mistake in the command line, a schema that's wrong or can't be read, or an unknown time zone |
-| 3 | The record is damaged |
+| 3 | The record is damaged, or the file that a copy would replace is |
 | 4 | The record is missing, or reading or writing failed |
 
 ## Looking back, and going back
@@ -48,7 +49,7 @@ The rule doesn't catch the slip when the first field's name has a `/` in it, as 
 computer's time zone, unless `--date YYYY-MM-DD` gives one to `save`, `edit` or `restore`.
 
 **A value that you clear or replace stays in the history,** where anyone who has the file can read it.
-No command removes a step. To be rid of one, save a new record and remove the old file.
+No command removes a step. To send a record without them, use [`copy`](#a-copy-without-the-history).
 
     fitting restore v2.schema ada.fit 1 waist --date 2027-01-20
     fitting history v2.schema ada.fit
@@ -90,6 +91,30 @@ tags for the older one.
 
 The older program also can't repeat a `save` of a record that has a history. It says that the record
 already exists, and changes nothing.
+
+## A copy without the history
+    fitting copy ada.fit workshop.fit
+    fitting history v2.schema workshop.fit
+
+The copy has the record's present values, byte for byte, and the version that last saved it. It holds
+nothing that you cleared or replaced:
+
+    Step 1, no date
+      client  not taken -> "Ada Byron"
+      waist   not taken -> 71 cm
+      sleeve  not taken -> 0 cm (checked, no change)
+      hem     not taken -> -1.5 cm
+
+It's the very file that the older program would write, and can be edited like any other record. `copy`
+takes no schema, so a value that your version doesn't recognize is copied too.
+
+If workshop.fit is there already, the new copy takes its place, even if it's another client's copy or
+a record that only the older program has written. But two kinds of file are left as they are:
+- **A record with a history** (exit 1), since its steps would be lost. So swapping the two names can't
+  wipe out Ada's fittings. A copy has a history too, once this program has changed a value in it.
+- **A damaged file,** or one that isn't a record at all (exit 3).
+
+Copy to another name then, or remove that file first if you don't need it.
 
 ## Schemas
 A schema is `version N`, and then a line `TAG NAME KIND` for each field. `#` begins a comment.
@@ -142,16 +167,17 @@ Proved for every input, given the standard library's own claims:
 - A field that's set reads back as what was typed, even zero, and one that's cleared as not taken.
 - `save`, `edit` and `restore` apply just the changes in their arguments, under the schema and to the
   file that they name, in one call of the standard library's atomic update. Nothing else writes a
-  file.
+  file, except `copy`.
 - If what's in the record's place has an `=` with no `/` before it, those three fail and write
-  nothing. That rule refuses no other name, and never a `show` or a `history`.
+  nothing. That rule refuses no other name, and never a `show`, a `history` or a `copy`.
 - `save` starts from a record with nothing taken, and never changes a file that's there. It then
   succeeds only for the same values and version. `edit` and `restore` replace only a sound record,
   and `save` says that a record already exists only of a sound one.
 - No command refuses a record for the version that saved it. Once its arguments and schema are
   accepted and it has a date, it fails only for a refused change, a missing step, a damaged or missing
-  record, a different record in the way of `save`, or a failure to read or write. (This doesn't rule
-  out a panic. An edit panics, and changes nothing, if a forged file leaves no tag for the history.)
+  record, a different record in the way of `save`, a history in the way of `copy`, or a failure to
+  read or write. (This doesn't rule out a panic. An edit panics, and changes nothing, if a forged file
+  leaves no tag for the history.)
 - A command that fails doesn't end with exit code 0.
 
 **The history**
@@ -166,6 +192,15 @@ Proved for every input, given the standard library's own claims:
   changes nor brings back a value that the schema doesn't recognize. For a step that exists, it
   succeeds exactly when each named field is in the schema and holds nothing unrecognized, then or now.
 
+**Copying**
+- `copy` writes only to COPY, in one atomic update. What it writes is exactly the encoding of the values
+  and the version that it read from RECORD. So records with the same values and version give the same
+  bytes, whatever their histories and whatever the copy replaces.
+- It never replaces a damaged file or one with a written step, and no other contents stop it.
+- A copy reads back as those values and that version, with one step that has no date. (The exception
+  is a forged record with a second whole history among its values. That's copied like any other value,
+  and is then read as the copy's history.)
+
 **Showing**
 - `show` prints the report of the record that it read from the file, or with `--step`, of the record
   as that step left it. The report has a row for each field, with that field's own reading beside its
@@ -179,8 +214,9 @@ Proved for every input, given the standard library's own claims:
   and only a field with no entry as "not taken".
 
 Only tested:
-- That a kill, a power cut or a failing disk leaves the old record or the new one. Each is simulated
-  at every file operation, and the built program is also killed during real saves.
+- That a kill, a power cut or a failing disk leaves the old record or the new one, and likewise for a
+  copy. Each is simulated at every file operation, and the built program is also killed during real
+  saves.
 - That commands which run at once lose nothing. This and the last rest on the atomic update.
 - The labels, order and words of `history`'s rows, and the lines that give a step's number and date.
 - That today's date is the time zone's, and which dates and step numbers are mistakes.
@@ -192,7 +228,8 @@ Only tested:
 - Splitting the command line into a command and its arguments, that a sound one is accepted, and
   each failure's message and exit code.
 - That `./` before a record's name reaches the same file.
-- That the bytes are those described above. A second encoder checks a 24 MB record and its history.
+- That the bytes are those described above. A second encoder checks a 24 MB record, its history and
+  its copy.
 - That changing 20,000 fields of a large record takes at most ten times as long as showing it.
 
 A model of three versions also tests the commands from end to end. It has every kind and unit, and
