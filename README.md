@@ -146,13 +146,15 @@ hidden file beside the record, syncs it and renames it into place. If a crash le
 behind, the next save of that record removes it.
 
 ## What's proved and what's tested
-Proved for every input, given the standard library's own claims:
+The rules below are proved for every input, given the standard library's own claims. They cover what a
+command does once its command line has been split up, and the bytes that it hands over to be written.
+That those bytes survive a crash, or another command at the same time, is only tested.
 
 **The file**
-- Every record reads back exactly, whatever its version, tags and values. A file that isn't exactly
-  some record's encoding is refused, and decoding its entries never panics.
-- Its steps read back exactly too, whichever tags its fields have. No record is refused for what its
-  values hold, and nothing but the steps is left out of the values.
+- Every record reads back exactly, whatever its version, tags and values. Any file that isn't exactly
+  a record is refused, and reading its entries never panics.
+- A record's steps read back exactly too, whichever tags its fields have. No record is refused for
+  what its values hold, and only the history is set apart from them.
 - A file is refused if it's been cut short or added to, or if any one byte has changed. (Wider damage
   is left to the CRC-32, which misses about one case in four billion.)
 
@@ -161,63 +163,67 @@ Proved for every input, given the standard library's own claims:
   passed over, and no two fields share a tag. A line here is what ends with LF or CR LF.
 - A typed number is stored with exactly its amount, in its field's unit, and a text with the bytes
   that were typed. Every value that the field can hold is accepted, and an empty one never is.
-- The engine's edit keeps the bytes of every value that the schema doesn't recognize, and of every
-  field that isn't named. It succeeds exactly when each named field is in the schema, holds nothing
-  unrecognized and is cleared or given a value that it can hold.
+- An edit keeps the bytes of every value that the schema doesn't recognize, and of every field that
+  you don't name.
+- Its changes are accepted exactly when each field that you name is in the schema, holds nothing
+  unrecognized, and is cleared or given a value that it can hold.
 - A field that's set reads back as what was typed, even zero, and one that's cleared as not taken.
-- `save`, `edit` and `restore` apply just the changes in their arguments, under the schema and to the
-  file that they name, in one call of the standard library's atomic update. Nothing else writes a
-  file, except `copy`.
-- If what's in the record's place has an `=` with no `/` before it, those three fail and write
-  nothing. That rule refuses no other name, and never a `show`, a `history` or a `copy`.
-- `save` starts from a record with nothing taken, and never changes a file that's there. It then
-  succeeds only for the same values and version. `edit` and `restore` replace only a sound record,
-  and `save` says that a record already exists only of a sound one.
-- No command refuses a record for the version that saved it. Once its arguments and schema are
-  accepted and it has a date, it fails only for a refused change, a missing step, a damaged or missing
-  record, a different record in the way of `save`, a history in the way of `copy`, or a failure to
-  read or write. (This doesn't rule out a panic. An edit panics, and changes nothing, if a forged file
-  leaves no tag for the history.)
+- `save`, `edit` and `restore` make just the changes that you ask for, under the schema and to the
+  file that you name, in one write. `copy` is the only other command that writes a file.
+- If the record's name has an `=` with no `/` before it, `save`, `edit` and `restore` fail and write
+  nothing. That rule refuses no other name, and no other command.
+- `save` starts from a record with nothing taken. If the file is there already, `save` never changes
+  it, and succeeds only if it has the same values and version.
+- `edit` and `restore` never replace a damaged file, and `save` never reports one as an existing record.
+- No command refuses a record for the version that saved it. Once its arguments, schema and date are
+  accepted, it fails only for a refused change, a missing step, a damaged or missing record, a
+  different record in the way of `save`, a history in the way of `copy`, or a failure to read or write.
+  (This doesn't rule out a panic. An edit panics, and changes nothing, if a forged file leaves no tag
+  for the history.)
 - A command that fails doesn't end with exit code 0.
 
 **The history**
 - `save` writes one step. An edit or a restore that changes a value adds one, with the date that was
   given, and any other adds none. Each step gives exactly the values that the record had then.
-- No command, under any schema, changes or loses a step that has been written. Nor does the engine's
-  edit when it's applied to all of a file's entries, which is what the older program does.
-- The last step is the record as it stands. If the written steps don't lead to it, or there are none,
-  one more step does, with no date. The next edit that changes a value writes that one down first.
+- Once this program has written a step, no command changes or loses it, under any schema. The same is
+  proved of an edit made as the older program makes one, though not of that program itself.
+- The last step is always the record as it stands. What the older program has changed since the last
+  written step is shown as one more, with no date. **That step isn't safe until it's written,** by the
+  next edit or restore of this program's that changes a value. Until then the older program can change
+  it, and if it's the record's only step, `copy` can replace the record.
 - `restore` gives each field that it puts back the very bytes that it had at that step, or none, so a
   unit stays and zero is never confused with not taken. It changes no other field, and neither
-  changes nor brings back a value that the schema doesn't recognize. For a step that exists, it
-  succeeds exactly when each named field is in the schema and holds nothing unrecognized, then or now.
+  changes nor brings back a value that the schema doesn't recognize.
+- A restore to a step that exists is accepted exactly when each field that you name is in the schema
+  and holds nothing unrecognized, then or now.
 
 **Copying**
-- `copy` writes only to COPY, in one atomic update. What it writes is exactly the encoding of the values
-  and the version that it read from RECORD. So records with the same values and version give the same
-  bytes, whatever their histories and whatever the copy replaces.
-- It never replaces a damaged file or one with a written step, and no other contents stop it.
+- `copy` makes one write, to COPY. The copy holds RECORD's present values and version, and nothing else.
+  So records with the same values and version give the same bytes, whatever their histories and
+  whatever the copy replaces.
+- It never replaces a damaged file, or a record in which this program has written a step. Nothing else
+  that COPY holds stops it.
 - A copy reads back as those values and that version, with one step that has no date. (The exception
   is a forged record with a second whole history among its values. That's copied like any other value,
   and is then read as the copy's history.)
 
 **Showing**
-- `show` prints the report of the record that it read from the file, or with `--step`, of the record
-  as that step left it. The report has a row for each field, with that field's own reading beside its
-  name, and one for each stored tag that the schema doesn't have. The proof stops at these rows,
-  before they're lined up and escaped.
-- The list that `history` works from has each tag that a step holds, with its values from just before
-  and after that step. Turning that into rows is only tested.
-- A number's words give its exact amount and the unit that it was taken in. A text's are a JSON
+- `show` reports the record in the file, or with `--step`, the record as that step left it. Each field
+  has a row with its own value beside its name, and so does each stored tag that the schema doesn't
+  have, as not recognized. The proof stops at these rows, before they're lined up and escaped.
+- A number is shown with its exact amount and the unit that it was taken in, and a text as a JSON
   string of that text.
-- No two readings have the same words. Only an adjustment of zero reads as "checked, no change",
-  and only a field with no entry as "not taken".
+- Two different values that the schema recognizes never get the same words. Only an adjustment of zero
+  reads as "checked, no change", and only a field with nothing stored as "not taken".
+- For `history`, only the working out of each changed value, before and after its step, is proved.
+  What it prints from those is only tested.
 
-Only tested:
+**Only tested**
 - That a kill, a power cut or a failing disk leaves the old record or the new one, and likewise for a
   copy. Each is simulated at every file operation, and the built program is also killed during real
   saves.
-- That commands which run at once lose nothing. This and the last rest on the atomic update.
+- That commands which run at once lose nothing. Both this and surviving a crash rest on the standard
+  library's atomic update, which makes every write.
 - The labels, order and words of `history`'s rows, and the lines that give a step's number and date.
 - That today's date is the time zone's, and which dates and step numbers are mistakes.
 - That a step takes room only for what it changed, and that 10,000 steps don't make a command 20 times
