@@ -43,3 +43,48 @@ in README.md or NOTES.md.
    under the usual umask, so the computer's other users can read it. `cp` would keep 600.
 
 The two forged files that README.md names behave as it says. No command made either.
+
+## 2027-01-06, of 547da2e
+**No bug found.** The code is the same as in the review above, so I looked where that didn't, mostly
+with the release build:
+- The command line: options that are repeated, misplaced, shortened or empty, `--`, swapped arguments,
+  and 20 file names such as `*`, `$1` and one with a line break. Paths with `..` after a linked folder.
+- A record or a schema piped in, a copy to standard output, and standard streams that are closed or
+  full. Read-only files and folders, limits on open files and on a file's size, and failing reads.
+- A record replaced, cut short or removed in the middle of an edit. The edit went on from the new
+  record, or failed and left it alone. Ctrl-C, SIGTERM and SIGHUP during a copy.
+- 200 races of 12 different first saves, by this program and the older one. Just one won each, and its
+  value was kept. 600 restores among 2,400 shows, histories and copies, 12 at a time. None failed, and
+  no step was lost.
+- A disk that has no locks, imitated by making each call for a lock fail. 20 edits at once lost nothing.
+- Every Unicode character but NUL, saved, cleared, restored and copied. Each read back from `show` and
+  `history`. Long runs of combining marks and emoji, wide field names, and a byte-order mark in a schema.
+- Today's date in 598 named time zones and 19 other forms of `TZ`, against Python and `date`. No step
+  got a wrong date. `utc`, `localtime` and `right/Pacific/Auckland` are refused as unknown.
+- A million steps, and schemas of 200,000 fields in five patterns of tags, one of which pushes the
+  history down past them all. No command took over 1.2 s.
+
+Like the last review, I couldn't try a real power cut, a FAT disk, a shared disk or a second user.
+
+### For the owner to decide
+These add to the seven above. I saw each happen, and none loses a measurement.
+
+1. **On a disk that has no locks, a killed edit holds up the next one until you remove a hidden file.**
+   With locks failing as ENOLCK or EOPNOTSUPP, kill an edit at its first sync, and run it again. It was
+   still waiting after 40 s. README.md says that the next save removes the hidden file, which isn't true
+   on such a disk. I don't count it as a bug, since removing the file unasked could spoil another edit,
+   `show` still works, and the message says at once what to remove. Should README.md give the exception?
+2. **A copy that's cut off can leave a private note in the workshop's folder.** Save `notes=secret`, and
+   press Ctrl-C while `copy ada ws/ada` is syncing. Clear the note, and run `copy ada ws/ada2`. The folder
+   still has a hidden `.ada.….saving~`, for which `show` gives "secret". Copying to `ws/ada` again
+   removes it. This matters if you hand over the whole folder or USB stick.
+3. **A mistyped date is kept for good.** `--date 0027-01-06` is accepted, and so is
+   `--date 2027-01-01 --date 2020-01-01`, which takes the second without a word. No command can
+   correct a step's date.
+4. **`restore` with no names can put back only part of a fitting, and doesn't say so.** Under version 2,
+   save `waist=28 hem=1` and edit them to 30 and 2. Under a version 1 that has no hem, `restore v1 ada 1`
+   exits 0 and prints nothing, and leaves the waist at 28 and the hem at 2. The ticket asks for those
+   values. Should it name what it passed over?
+5. **Repeating a `save` fails if the record is read-only.** After `chmod 444`, the same `save` is exit 4,
+   "access is denied", though it has nothing to change. NOTES.md says that a repeat succeeds, while
+   README.md allows any command a failure to write.
