@@ -1,12 +1,7 @@
 # Notes
 
 ## Open questions
-1. Should `copy` replace a COPY that has a history? The ticket says that the new copy takes the old
-   one's place, but rule 10 says that no command loses a written step. For now it's refused with exit
-   1, and you have to remove the file first. That protects the record itself and other clients'
-   records, but it also stops at a copy that this program has since changed, or one made with `cp`.
-2. Should `copy` replace a damaged COPY? Rule 5 says that a damaged file is never saved over, so for
-   now it's refused with exit 3. So is any file that isn't a record, even an empty one.
+None.
 
 ## Rules that must always hold
 1. Any version of the schema can open a record that any other version wrote.
