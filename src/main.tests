@@ -607,6 +607,22 @@ test "a copy never takes the place of a history, even an edited copy's" with sce
   })
 }
 
+const is_different =
+  "holds a different record, which would be lost. Copy to another name, or give --replace"
+
+test "a copy doesn't wipe out a record that the older program saved" with scenarios {
+  with_tool(() => {
+    saved = "46495431 0000000000000036 7c2c4807 00000001 0000000000000002"
+      + " 00000001 0000000000000008 54426f204368656e"
+      + " 00000002 000000000000000a 4c6300000000000b0068"
+    bo = codec.from_hex(saved.replace(" ", "")) else panic("it's hex")
+    write_file("bo", bo)
+    succeed("save v2 ada waist=28 hem=1 notes=secret")
+    refuse("copy ada bo", 1, "bo {is_different}")
+    expect read_file_bytes("bo") == bo
+  })
+}
+
 // ## Crashes, and commands that overlap
 
 const looks: List<Text> = ["show v2 ada", "history v2 ada"]
