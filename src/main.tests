@@ -1,6 +1,7 @@
 // These tests run the real main on a simulated machine.
 import codec
 import shlex
+import sim
 import server/scenarios {
   CommandResult, check_all_or_nothing, check_concurrent, main_host, read_file, read_file_bytes,
   run_command, write_file,
@@ -623,6 +624,36 @@ test "a copy doesn't wipe out a record that the older program saved" with scenar
   })
 }
 
+fn stat_of_ada() -> io.Stat? { main_host().run_function(() => io.stat("ada")) }
+
+test "a copy leaves a record that's there, and succeeds only if it's that very copy"
+    with scenarios {
+  // Each of these differs from another in just its version, a unit, an amount or one more value.
+  records_at_hand: [(Str, List<Text>)] = [
+    ("v1", []),
+    ("v2", []),
+    ("v2", ["hem=0"]),
+    ("inches", ["hem=0"]),
+    ("v2", ["hem=1"]),
+    ("v2", ["hem=1", "notes=cuffs"]),
+  ]
+
+  (source, target) = (each(records_at_hand), each(records_at_hand))
+  with_tool(() => {
+    write_file("inches", v2.replace("cm", "in"))
+    succeed("save {source.0} bo {source.1.join(" ")}")
+    write_as_older(target.0, parse_changes(target.1, []))
+    before = stat_of_ada()
+    if source == target {
+      succeed("copy bo ada")
+    } else {
+      refuse("copy bo ada", 1, "ada {is_different}")
+    }
+
+    expect stat_of_ada() == before
+  })
+}
+
 // ## Crashes, and commands that overlap
 
 const looks: List<Text> = ["show v2 ada", "history v2 ada"]
@@ -685,6 +716,29 @@ test "a copy loses nothing that another command writes to its file meanwhile" wi
     if exists { write_as_older("v1", Map()) }
     (first, second) = if is_first { (copying[..], other) } else { (other, copying[..]) }
     check_concurrent(first, second, reads: looks)
+  })
+}
+
+// A copy makes fewer than this, as the tests that pause one at each of them check.
+const max_file_operations = 25
+
+test "of two commands that race to make a file, the loser changes nothing" with scenarios {
+  other = each("copy cy ada", "save v2 ada hem=1")
+  operation = each(1..=max_file_operations)
+  with_tool(() => {
+    succeed("save v2 bo hem=2")
+    succeed("save v2 cy hem=1")
+    (first, meanwhile) = sim.pause_at_file_operation(
+      operation,
+      1s,
+      () => run_command("copy bo ada"),
+      _ => run_command(other),
+    )
+
+    if operation == max_file_operations { expect meanwhile is none }
+    second = meanwhile else run_command(other)
+    expect (first.exit_code, second.exit_code) is (0, 1) | (1, 0)
+    expect shown("v2 ada")[3] == "hem     +{if first.exit_code == 0 { 2 } else { 1 }} cm"
   })
 }
 

@@ -179,6 +179,9 @@ pub fn copy_record(from: Path, to: Path) {
 
     claim if fails { load failed or copied_file failed }
 
+    // Whatever is there already keeps its bytes.
+    claim if succeeds and existing is some(bytes) { result == bytes }
+
     copied_file(existing, load(from).record)
   })
 }
