@@ -28,6 +28,8 @@ None.
 14. A copy has exactly the values that the record has now, and no trace of earlier ones.
 15. If copying is cut off, COPY is either just as it was or the whole new copy. Rule 4's exception
     for a FAT or exFAT disk applies here too.
+16. Without `--replace`, `copy` never changes a file that's already there, even when two commands run
+    at once.
 
 ## Other rules
 - An empty value, as in `waist=`, is refused, since it could mean zero or not taken.

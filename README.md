@@ -39,7 +39,7 @@ any name. The rule doesn't catch the slip when the first field's name has a `/` 
 
 | Exit code | Meaning |
 |-|-|
-| 1 | Refused: an unknown field, a bad value, a value that has to be kept, a record that exists, a step that doesn't, or a history that a copy would replace |
+| 1 | Refused: an unknown field, a bad value, a value that has to be kept, a record that exists, a step that doesn't, or a history or a different record in a copy's way |
 | 2 | A mistake in the command line, a schema that's wrong or can't be read, or an unknown time zone |
 | 3 | The record is damaged, or the file that a copy would replace is |
 | 4 | The record is missing, or reading or writing failed |
@@ -108,8 +108,15 @@ nothing that you cleared or replaced:
 It's the very file that the older program would write, and can be edited like any other record. `copy`
 takes no schema, so a value that your version doesn't recognize is copied too.
 
-If workshop.fit is there already, the new copy takes its place, even if it's another client's copy or
-a record that only the older program has written. But two kinds of file are left as they are:
+If workshop.fit is that very copy already, `copy` succeeds and changes nothing. If it's a record with no
+history, and with other values or another version, `copy` refuses (exit 1) unless you ask to replace it:
+
+    fitting copy ada.fit workshop.fit --replace
+
+That also works if workshop.fit isn't there. **`--replace` can't tell an old copy from a record that only
+the older program has written,** and replaces either for good, so check the name.
+
+With or without it, two kinds of file are left as they are:
 - **A record with a history** (exit 1), since its steps would be lost. So swapping the two names can't
   wipe out Ada's fittings. A copy has a history too, once this program has changed a value in it.
 - **A damaged file,** or one that isn't a record at all (exit 3).

@@ -44,7 +44,10 @@ data Showing {
   step: Text?,  // show the record as this step left it
 }
 
-data Copying { target: cli.File }
+data Copying {
+  target: cli.File,
+  replace: Bool,  // replace a different record at COPY, if it has no history
+}
 
 Command is cli.Cli { change as "edit", duplicate as "copy" }
 Dating is cli.Cli { date as "--date YYYY-MM-DD" }
@@ -132,8 +135,11 @@ fn execute(command: Command) {
     }
   }
 
-  claim before storage.copy_record(from, to) {
-    command is :duplicate(file, options) and from == file.path() and to == options.target.path()
+  claim before storage.copy_record(from, to, may_replace) {
+    command is :duplicate(file, options)
+      and from == file.path()
+      and to == options.target.path()
+      and may_replace == options.replace
   }
 
   claim storage.create.calls.size + storage.update.calls.size + storage.copy_record.calls.size <= 1
@@ -220,7 +226,8 @@ fn execute(command: Command) {
       storage.update(record.path(), load_schema(schema), asked, date_or_today(options.date))
     }
     :duplicate(record, options) => {
-      storage.copy_record(record.path(), options.target.path()) catch storage.InTheWay(reason) {
+      (from, to) = (record.path(), options.target.path())
+      storage.copy_record(from, to, options.replace) catch storage.InTheWay(reason) {
         fail in_the_way(options.target, reason)
       }
     }
@@ -359,6 +366,11 @@ fn explain(refusal: engine.Refusal) -> Text {
 
 fn in_the_way(file: cli.File, reason: storage.InTheWay) -> Failure {
   match reason {
+    :different => Failure {
+      outcome: :refused,
+      message: "{file.text()} holds a different record, which would be lost. "
+        + "Copy to another name, or give --replace",
+    }
     :has_history => Failure {
       outcome: :refused,
       message: "{file.text()} has a history, which would be lost. Copy to another name",

@@ -121,6 +121,8 @@ test "every command reports every kind of damage, and leaves the file as it is" 
       "copy ada workshop",
       "copy bo ada",
       "copy ada ada",
+      "copy ada workshop --replace",
+      "copy bo ada --replace",
     ]
     for command in commands {
       result = run_command(command)
@@ -523,7 +525,7 @@ test "an edit that changes nothing frees the history's tag for the older program
 
 // ## A copy for the workshop
 
-test "a copy has the values as they stand, and takes the last copy's place" with scenarios {
+test "a copy has the values as they stand, and can take the last copy's place" with scenarios {
   with_tool(() => {
     write_file("v1", "{with_client}4 notes text")
     write_file("v2", with_hem.replace("4 hem", "4 notes text\n5 hem"))
@@ -541,7 +543,9 @@ test "a copy has the values as they stand, and takes the last copy's place" with
     ]
 
     succeed("edit v1 ada sleeve=-1.5 --clear waist --date 2027-01-06")
-    succeed("copy ada order=17")
+    refuse("copy ada order=17", 1, "order=17 {is_different}")
+    expect shown("v2 order=17")[2..4] == ["waist   74 cm", "sleeve  not taken"]
+    succeed("copy ada order=17 --replace")
     expect shown("v2 order=17") == [
       "Saved under version 1, shown under version 2",
       `client  "Ada King"`,
@@ -579,7 +583,7 @@ test "a copy that fails names the file at fault, and writes nothing" with scenar
   })
 }
 
-test "copy takes two names and nothing else" with scenarios {
+test "copy takes two names, and no schema or date" with scenarios {
   arguments = each("", "ada", "ada bo cy", "v1 ada bo", "ada bo --date 2027-01-05")
   with_tool(() => {
     succeed("save v1 ada waist=71")
@@ -591,14 +595,15 @@ test "copy takes two names and nothing else" with scenarios {
 
 test "a copy never takes the place of a history, even an edited copy's" with scenarios {
   lost = "has a history, which would be lost. Copy to another name"
+  command = each("copy", "copy --replace")
   with_tool(() => {
     succeed("save v1 bo waist=71")
-    succeed("copy bo ada")
-    succeed("copy ada ada")
-    refuse("copy ada bo", 1, "bo {lost}")
+    succeed("{command} bo ada")
+    succeed("{command} ada ada")
+    refuse("{command} ada bo", 1, "bo {lost}")
     succeed("edit v1 ada waist=72 --date 2027-01-05")
-    refuse("copy bo ada", 1, "ada {lost}")
-    refuse("copy ada ./ada", 1, "./ada {lost}")
+    refuse("{command} bo ada", 1, "ada {lost}")
+    refuse("{command} ada ./ada", 1, "./ada {lost}")
     expect printed("history v1 ada") == [
       "Step 1, no date",
       "  waist  not taken -> 71 cm",
@@ -621,6 +626,8 @@ test "a copy doesn't wipe out a record that the older program saved" with scenar
     succeed("save v2 ada waist=28 hem=1 notes=secret")
     refuse("copy ada bo", 1, "bo {is_different}")
     expect read_file_bytes("bo") == bo
+    succeed("copy ada bo --replace")
+    expect shown("v2 bo") == shown("v2 ada")
   })
 }
 
@@ -683,7 +690,7 @@ test "whatever cuts off a copy, the file is as it was or is the whole new copy" 
     succeed("save v2 bo waist=82.5 hem=0 notes=cuffs")
     if exists { succeed("copy bo ada") }
     succeed("edit v1 bo sleeve=0 --clear waist")
-    check_all_or_nothing("copy bo ada", reads: looks)
+    check_all_or_nothing(if exists { "copy bo ada --replace" } else { "copy bo ada" }, reads: looks)
   })
 }
 
@@ -705,9 +712,12 @@ test "two commands at once act as if one ran after the other" with scenarios {
 }
 
 test "a copy loses nothing that another command writes to its file meanwhile" with scenarios {
-  copying = "copy {each("bo", "ada")} ada"
-  (other, exists) =
-    each(("save v1 ada waist=70", false), ("edit v1 ada sleeve=0", true), ("copy cy ada", true))
+  copying = "copy {each("bo", "ada")} ada {each("", "--replace")}"
+  (other, exists) = each(
+    ("save v1 ada waist=70", false),
+    ("edit v1 ada sleeve=0", true),
+    ("copy cy ada --replace", true),
+  )
 
   is_first = each(true, false)
   with_tool(() => {

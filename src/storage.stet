@@ -16,7 +16,7 @@ pub type Edit = change(Changes) | restore(step: Int, names: Set<Text>)
 pub data AlreadyExists {}
 
 // Why a copy can't take a file's place.
-pub type InTheWay = has_history | damaged(envelope.Damage) | malformed
+pub type InTheWay = different | has_history | damaged(envelope.Damage) | malformed
 
 pub fn load(path: Path) -> History {
   claim never uses files except [files.read]
@@ -161,8 +161,9 @@ fn edited(history: History, schema: Schema, asked: Edit) -> Record {
   }
 }
 
-// Writes a record as it stands to another file, without its history.
-pub fn copy_record(from: Path, to: Path) {
+// Writes a record as it stands to another file, without its history. An old copy looks just like a
+// record that only the older program has written, so neither is replaced without `may_replace`.
+pub fn copy_record(from: Path, to: Path, may_replace: Bool) {
   claim never uses files except [files.read, io.update]
   claim io.update.calls.size == 1
   claim before io.update(target, _, _, _) { target == to }
@@ -173,28 +174,33 @@ pub fn copy_record(from: Path, to: Path) {
   io.update(to, existing => {
     claim if succeeds {
       any load(path) returned history {
-        path == from and result == copied_file(existing, history.record)
+        path == from and result == copied_file(existing, history.record, may_replace)
       }
     }
 
     claim if fails { load failed or copied_file failed }
 
-    // Whatever is there already keeps its bytes.
-    claim if succeeds and existing is some(bytes) { result == bytes }
+    // Whatever is there already keeps its bytes, unless replacing it was asked for.
+    claim if succeeds and existing is some(bytes) { may_replace or result == bytes }
 
-    copied_file(existing, load(from).record)
+    copied_file(existing, load(from).record, may_replace)
   })
 }
 
-fn copied_file(existing: [u8]?, record: Record) -> List<u8> {
+fn copied_file(existing: [u8]?, record: Record, may_replace: Bool) -> List<u8> {
   // It has these values and this version, and nothing more.
   claim if succeeds { records.is_file_of(result, record) }
 
-  // It never replaces a damaged file or a written step, and nothing else is in its way.
+  // It never replaces a damaged file or a written step, nor a different record unless it may.
+  // Nothing else is in its way.
   claim succeeds == match existing {
     none => true
-    some(bytes) => histories.decode(bytes) returns found and found.written.is_empty()
+    some(bytes) => histories.decode(bytes) returns found
+      and found.written.is_empty()
+      and (may_replace or found.record == record)
   }
+
+  claim if succeeds and existing is some(bytes) { may_replace or result == bytes }
 
   if existing is some(bytes) {
     found = histories.decode(bytes) catch e {
@@ -205,18 +211,26 @@ fn copied_file(existing: [u8]?, record: Record) -> List<u8> {
     }
 
     if not found.written.is_empty() { fail InTheWay.has_history }
+    proof records.same_values_same_record(records.decode(bytes), record)
+    if found.record == record { return copy bytes }
+    if not may_replace { fail InTheWay.different }
   }
 
   records.encode(record)
 }
 
 // Nobody can tell from a copy what the record used to hold, or what the copy replaced.
-pub proof fn copy_hides_the_past(first: History, second: History, replaced: [u8]?) {
+pub proof fn copy_hides_the_past(
+  first: History,
+  second: History,
+  replaced: [u8]?,
+  may_replace: Bool,
+) {
   require first.record.version == second.record.version
   require every tag: records.Tag { first.record.get(tag) == second.record.get(tag) }
 
-  claim if copied_file(replaced, first.record) returns file {
-    file == copied_file(none, second.record)
+  claim if copied_file(replaced, first.record, may_replace) returns file {
+    file == copied_file(none, second.record, may_replace: false)
   }
 
   records.same_values_same_record(first.record, second.record)

@@ -73,6 +73,6 @@ test "a copy keeps a value that looks like a history, in part or in whole" {
   steps = records.decode(io.read("bo")).entries[1]
   value = each(copy steps.value[..steps.value.size - 1], steps.value)
   Fs.files["ada"] = records.encode(record_of(1, [(steps.tag, steps.value), (steps.tag + 1, value)]))
-  copy_record("ada", "workshop")
+  copy_record("ada", "workshop", may_replace: false)
   expect io.read("workshop") == records.encode(record_of(1, [(steps.tag + 1, value)]))
 }

@@ -84,7 +84,7 @@ assert run("show", "schema", "ada", "--step=2").splitlines()[1:] == shown.splitl
 
 run("restore", "schema", "ada", "1", f"--date={DAY}")
 assert record.read_bytes() == file_of(1, entries | unknown | history(*steps, (DAY, entries)))
-run("copy", "ada", "workshop")
+run("copy", "ada", "workshop", "--replace")
 assert Path("workshop").read_bytes() == file_of(1, entries | unknown)
 
 

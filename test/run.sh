@@ -34,7 +34,7 @@ test "$(ls -A | tr '\n' ' ')" = 'ada waist=80 '
 # A copy can go to another folder, and take the place of the last one there.
 mkdir ../outbox
 "$PROGRAM" copy waist=80 ../outbox/order=17
-"$PROGRAM" copy ada ../outbox/order=17
+"$PROGRAM" copy --replace ada ../outbox/order=17
 "$PROGRAM" show ../v2 ../outbox/order=17 | diff - ../out
 
 # One that fails leaves nothing behind, and no link lets it strip the record of its history.
@@ -45,6 +45,7 @@ copy_fails() {
 }
 cp ada ../backup
 ln -s clients/ada ../link
+copy_fails 1 waist=80 ../outbox/order=17
 copy_fails 1 ada ../link
 copy_fails 1 ../link ada
 copy_fails 3 ../v1 ../outbox/ada
