@@ -409,6 +409,10 @@ test "a step that isn't there is told apart from one that isn't a number" with s
 
 // ## Going back
 
+fn restore_all_but(labels: Str, arguments: Str) {
+  expect run_command(arguments) == CommandResult { stderr: "fitting: not put back: {labels}\n" }
+}
+
 test "a slip is put right in a record that the older program saved" with scenarios {
   with_tool(() => {
     write_file("v1", with_client)
@@ -468,6 +472,22 @@ test "restore passes over a value that isn't recognized, and refuses it by name"
       "sleeve  not taken",
       `hem     "cuffed"`,
     ]
+  })
+}
+
+test "a restore with no names lists what it didn't put back" with scenarios {
+  with_tool(() => {
+    write_file("v1", with_client)
+    write_file("v2", "{with_hem}5 notes text")
+    succeed("save v2 ada client=Ada waist=28 hem=1 notes=secret --date 2027-01-04")
+    succeed("edit v2 ada waist=30 sleeve=0 hem=2 --clear notes --date 2027-01-05")
+    restore_all_but("#4, #5", "restore v1 ada 1 --date 2027-01-06")
+    restore_all_but("#4, #5", "restore v1 ada 1 --date 2027-01-07")  // This one adds no step.
+    expect dates() == ["2027-01-04", "2027-01-05", "2027-01-06"]
+
+    succeed("restore v1 ada 1 waist")
+    succeed("restore v1 ada 2")
+    succeed("restore v2 ada 1")
   })
 }
 
