@@ -1040,10 +1040,20 @@ fn words_for(findings: Map<Int, Finding>, tag: Int, reader: Computer) -> Text {
   if is_known { found.words } else { "not recognized by this version (kept)" }
 }
 
-fn Ledger.report(self, reader: Computer) -> List<Text> {
-  var labels = Map.of(reader.columns(), column => (column.tag, copy column.name.name))
+fn Computer.labels(self) -> Map<Int, Text> {
+  var labels = Map.of(@columns(), column => (column.tag, copy column.name.name))
   for tag in 0..10 { _ = labels.get_or_insert(tag, "#{tag}") }
+  labels
+}
 
+// The labels of the values that aren't as this step left them.
+fn Ledger.unlike_step(self, number: Int, reader: Computer) -> List<Text> {
+  past = @steps()[number - 1].findings
+  reader.labels().filter((tag, _) => past.get(tag) != @shop.findings.get(tag)).values()
+}
+
+fn Ledger.report(self, reader: Computer) -> List<Text> {
+  labels = reader.labels()
   var lines = List<Text>(), before = Map<Int, Finding>()
   for at, step in @steps() {
     lines.push("Step {at + 1}, {step.date}")
@@ -1111,8 +1121,10 @@ fn Ledger.make(edit self, call: Call, date: Str) {
         return refuse(command, no.exit_code, no.message)
       }
 
-      succeed(command)
       @record(shop, date)
+      unlike = @unlike_step(step, call.computer)
+      if is_named or unlike.is_empty() { return succeed(command) }
+      restore_all_but(unlike.join(", "), command)
     }
   }
 }
@@ -1151,5 +1163,29 @@ test "every computer sees every step, whichever made it" (calls: Calls, is_older
     succeed("copy ada workshop")
     write_file("ada", read_file_bytes("workshop") else panic("it was just copied"))
     for reader in Computer.all { Ledger { shop: ledger.shop }.compare(reader) }
+  })
+}
+
+// Generated restores often name a step that isn't there, so this goes back to each one in turn.
+test "whoever restores a step, each value is either put back or listed" with scenarios {
+  (writer, restorer, count) = (each(Computer.all), each(Computer.all), each(1..=4))
+  with_tool(() => {
+    write_schemas()
+    write_as_older("oldest", Map())
+    var ledger = Ledger { shop: Shop { saved_under: 1 } }
+    changes = [
+      Call { computer: writer, places: (0, 1), action: :update(:one) },
+      Call { computer: writer, places: (2, 3), action: :update(:zero) },
+      Call { computer: writer, places: (0, 1), action: :older_update(:zero) },
+      Call { computer: writer, places: (0, 2), action: :update(:clear) },
+    ]
+
+    for change in changes[..count] { ledger.make(change, "2027-01-05") }
+    for step in 1..=count + 1 {
+      going_back = Call { computer: restorer, places: (0, 0), action: :restore(step, false) }
+      ledger.make(going_back, "2027-01-06")
+    }
+
+    ledger.compare(writer)
   })
 }
