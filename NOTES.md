@@ -30,6 +30,8 @@ None.
     for a FAT or exFAT disk applies here too.
 16. Without `--replace`, `copy` never changes a file that's already there, even when two commands run
     at once.
+17. After a `restore` with no names, each value is either as that step left it or listed as not put
+    back, and never both.
 
 ## Other rules
 - An empty value, as in `waist=`, is refused, since it could mean zero or not taken.

@@ -70,6 +70,14 @@ A field comes back in the unit that it was taken in, or as not taken. With no na
 back all of the schema's fields, except any whose value, then or now, this version doesn't recognize.
 Naming such a field is refused.
 
+If you name no fields, and any value still differs from what that step left, one line on standard error
+lists them all, with `history`'s labels and order:
+
+    fitting: not put back: sleeve, #4, #5
+
+That includes a value that's taken only then or only now, and it's said even if the restore adds no
+step. The exit code is still 0.
+
 `fitting show v2.schema ada.fit --step 2` shows the record as that step left it:
 
     Step 2 of 3, 2027-01-19, shown under version 2

@@ -184,6 +184,18 @@ fn execute(command: Command) {
     }
   }
 
+  // What a restore didn't put back is said once, and nothing is said otherwise.
+  claim if succeeds and command is :restore(_, _, _, _, _) {
+    last storage.update returned tags
+      and io.print_error.calls.size == (if tags.is_empty() { 0 } else { 1 })
+  }
+
+  claim before io.print_error(line) {
+    last load_schema returned schema
+      and last storage.update returned tags
+      and line == "fitting: not put back: {report.labels_text(schema, tags)}"
+  }
+
   // It adds no refusal of its own, as for a record's version, unless the record is left out or an
   // edit names no field.
   claim if fails {
@@ -219,11 +231,15 @@ fn execute(command: Command) {
       changes = parse_changes(values, options.clear)
       if changes.is_empty() { fail bad_usage("edit needs a NAME=VALUE or a --clear NAME") }
       asked = storage.Edit.change(changes)
-      storage.update(record.path(), load_schema(schema), asked, date_or_today(options.date))
+      _ = storage.update(record.path(), load_schema(schema), asked, date_or_today(options.date))
     }
-    :restore(schema, record, step, names, options) => {
+    :restore(schema_file, record, step, names, options) => {
       asked = storage.Edit.restore(parse_step(step), parse_names(names))
-      storage.update(record.path(), load_schema(schema), asked, date_or_today(options.date))
+      schema = load_schema(schema_file)
+      not_put_back = storage.update(record.path(), schema, asked, date_or_today(options.date))
+      if not not_put_back.is_empty() {
+        io.print_error("fitting: not put back: {report.labels_text(schema, not_put_back)}")
+      }
     }
     :duplicate(record, options) => {
       (from, to) = (record.path(), options.target.path())

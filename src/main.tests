@@ -424,7 +424,7 @@ test "a slip is put right in a record that the older program saved" with scenari
     write_file("ada", codec.from_hex(saved.replace(" ", "")) else panic("it's hex"))
     succeed("edit v1 ada sleeve=0 waist=17 --date 2027-01-05")
     succeed("edit v2 ada hem=0 sleeve=0 --clear client --date 2026-12-30")
-    succeed("restore v1 ada 1 --date 2027-01-06")
+    restore_all_but("#4", "restore v1 ada 1 --date 2027-01-06")
     succeed("restore v2 ada 1 waist sleeve --date 2027-01-07")
     expect printed("history v2 ada") == [
       "Step 1, no date",
@@ -465,7 +465,7 @@ test "restore passes over a value that isn't recognized, and refuses it by name"
     refuse("restore v2 ada 1 waist hem", 1, holds)
     refuse("restore v1 ada 1 waist hem", 1, "hem: this version of the schema has no such field")
     refuse("restore v2 ada 1 waist waist", 2, "waist: the field is named twice")
-    succeed("restore v2 ada 1")
+    restore_all_but("sleeve, hem", "restore v2 ada 1")
     expect shown("other ada") == [
       "Saved under version 2, shown under version 3",
       "waist   28 in",
@@ -512,7 +512,7 @@ test "a field can have any tag, even the one that holds the history" with scenar
     succeed("edit odd ada --clear cuff --date 2027-01-03")
     succeed("edit v1 ada waist=71 --date 2027-01-04")
     write_as_older("odd", parse_changes(["cuff=2"], []))
-    succeed("restore odd ada 2 --date 2027-01-05")
+    restore_all_but("#1", "restore odd ada 2 --date 2027-01-05")
     expect printed("history odd ada") == [
       "Step 1, 2027-01-01",
       "Step 2, 2027-01-02",

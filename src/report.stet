@@ -5,7 +5,7 @@ import unicode
 import ./engine { Reading }
 import ./history { Past }
 import ./kinds
-import ./record as records { Record }
+import ./record as records { Record, Tag }
 import ./schemas { Schema }
 import ./steps { Revision, Step, revisions }
 import ./values { Amount, Unit }
@@ -61,9 +61,7 @@ pub fn history_text(schema: Schema, steps: [Step]) -> Text {
   for at, revised in revisions(steps) {
     // A step's rows are sorted, since going through every field for each step would be slow.
     rows = revised
-      .sorted_by(
-        revision => (schema.names.position(revision.tag) else schema.names.size, revision.tag)
-      )
+      .sorted_by(revision => rank(schema, revision.tag))
       .map(revision => revision_row(schema, revision))
     lines.add("Step {at + 1}, {date_words(steps[at].date)}\n{lay_out(rows)}")
   }
@@ -72,10 +70,23 @@ pub fn history_text(schema: Schema, steps: [Step]) -> Text {
 }
 
 fn revision_row(schema: Schema, revision: Revision) -> Row {
-  label = if schema.names.get(revision.tag) is some(name) { copy name } else { "#{revision.tag}" }
   before = describe(engine.read_tag(schema, revision.tag, revision.before))
   after = describe(engine.read_tag(schema, revision.tag, revision.after))
-  Row { label: "  {label}", words: "{before} -> {after}" }
+  Row { label: "  {label_of(schema, revision.tag)}", words: "{before} -> {after}" }
+}
+
+// Lists these tags on one line, with the history's labels and in its order.
+pub fn labels_text(schema: Schema, tags: [Tag]) -> Text {
+  tags.sorted_by(tag => rank(schema, tag)).map(tag => label_of(schema, tag)).join(", ")
+}
+
+// The schema's fields come first, in its order, and then the other tags.
+fn rank(schema: Schema, tag: Tag) -> (Int, Tag) {
+  (schema.names.position(tag) else schema.names.size, tag)
+}
+
+fn label_of(schema: Schema, tag: Tag) -> Text {
+  if schema.names.get(tag) is some(name) { copy name } else { "#{tag}" }
 }
 
 fn date_words(date: Date?) -> Text {

@@ -71,6 +71,11 @@ test "a step's rows are in show's order and words, and are lined up within that 
   ]
 }
 
+test "a list of labels is in a step's order" {
+  schema = schemas.parse("version 1\n9 hem adjustment cm\n3 hip length cm\n5 client text")
+  expect labels_text(schema, [10, 3, 2, 9]) == "hem, hip, #2, #10"
+}
+
 // Reads a text back from the report, as a program that was given only the report would.
 fn shown_text(saved: Str) -> Text? {
   record = record_of(1, [(1, values.encode(:text(saved)))])

@@ -8,8 +8,9 @@ import time { Date }
 import ./engine { Changes }
 import ./envelope
 import ./history as histories { History }
-import ./record as records { Record }
+import ./record as records { Record, Tag }
 import ./schemas { Schema }
+import ./steps { difference }
 
 pub type Edit = change(Changes) | restore(step: Int, names: Set<Text>)
 
@@ -88,27 +89,35 @@ fn created_file(existing: [u8]?, record: Record, file: [u8]) -> List<u8> {
   copy bytes
 }
 
-pub fn update(path: Path, schema: Schema, asked: Edit, date: Date) {
+// Returns the tags that a restore with no names didn't put back.
+pub fn update(path: Path, schema: Schema, asked: Edit, date: Date) -> List<Tag> {
   // The record is read and replaced in one turn, so no other edit can come in between.
   claim never uses files except [io.update]
   claim io.update.calls.size == 1
   claim before io.update(target, _, _, _) { target == path }
   claim succeeds == (io.update returned _)
 
+  claim if succeeds and last edited_file returned (_, tags) { result == tags }
+
+  var not_put_back = List<Tag>()
   io.update(path, existing => {
     claim if succeeds {
-      existing is some(file) and result == edited_file(file, schema, asked, date)
+      existing is some(file) and (result, not_put_back) == edited_file(file, schema, asked, date)
     }
 
     claim if existing is some(file) and edited_file(file, schema, asked, date) returns _ {
       succeeds
     }
 
-    edited_file(existing else fail io.error(path, :missing), schema, asked, date)
+    (file, tags) = edited_file(existing else fail io.error(path, :missing), schema, asked, date)
+    not_put_back = tags
+    file
   })
+
+  not_put_back
 }
 
-fn edited_file(file: [u8], schema: Schema, asked: Edit, date: Date) -> List<u8> {
+fn edited_file(file: [u8], schema: Schema, asked: Edit, date: Date) -> (List<u8>, List<Tag>) {
   // Any sound record can be edited, whichever version saved it.
   claim if histories.decode(file) returns before and edited(before, schema, asked) returns _ {
     succeeds
@@ -117,9 +126,10 @@ fn edited_file(file: [u8], schema: Schema, asked: Edit, date: Date) -> List<u8> 
   // Only a sound record is replaced, and only by the engine's edit of it, with a step for that.
   claim if succeeds {
     histories.decode(file) returns before
-      and edited(before, schema, asked) returns record
+      and edited(before, schema, asked) returns (record, not_put_back)
+      and result.1 == not_put_back
       and any after: History {
-        histories.is_file_of(result, after)
+        histories.is_file_of(result.0, after)
           and after.record == record
           and histories.follows(after, before, date)
       }
@@ -128,36 +138,55 @@ fn edited_file(file: [u8], schema: Schema, asked: Edit, date: Date) -> List<u8> 
   // Whatever is asked, and under any schema, no step that has been written is changed or lost.
   claim if succeeds {
     histories.decode(file) returns before and any after: History {
-      histories.is_file_of(result, after) and histories.extends(after.written, before.written)
+      histories.is_file_of(result.0, after) and histories.extends(after.written, before.written)
     }
   }
 
   var history = histories.decode(file)
-  history.advance(edited(history, schema, asked), date)
-  histories.encode(history, schema)
+  (record, not_put_back) = edited(history, schema, asked)
+  history.advance(record, date)
+  (histories.encode(history, schema), not_put_back)
 }
 
-fn edited(history: History, schema: Schema, asked: Edit) -> Record {
+// Returns the new record, and the tags that weren't put back.
+fn edited(history: History, schema: Schema, asked: Edit) -> (Record, List<Tag>) {
   // The engine's claims hold of the record as it stands, and of the step that was asked for.
   claim match asked {
     :change(changes) => if engine.changed(schema, history.record, changes) returns after {
-      succeeds and result == after
+      succeeds and result.0 == after
     } else {
       fails
     }
     :restore(step, names) => if history.at(step) returns past
         and engine.restored(schema, history.record, past.record, names) returns after {
-      succeeds and result == after
+      succeeds and result.0 == after
     } else {
       fails
     }
   }
 
-  claim if succeeds { engine.adds_only_values(history.record, result) }
+  claim if succeeds { engine.adds_only_values(history.record, result.0) }
+
+  // After a restore with no names, each value is either as that step left it or listed, and never
+  // both. Nothing else lists any.
+  claim if succeeds and result is (record, not_put_back) {
+    if asked is :restore(step, names) and names.is_empty() {
+      history.at(step) returns past and every tag: Tag {
+        not_put_back.has(tag) == (record.get(tag) != past.record.get(tag))
+      }
+    } else {
+      not_put_back.is_empty()
+    }
+  }
 
   match asked {
-    :change(changes) => engine.changed(schema, history.record, changes)
-    :restore(step, names) => engine.restored(schema, history.record, history.at(step).record, names)
+    :change(changes) => (engine.changed(schema, history.record, changes), [])
+    :restore(step, names) => {
+      past = history.at(step).record
+      record = engine.restored(schema, history.record, past, names)
+      not_put_back = if names.is_empty() { difference(past, record).keys() } else { [] }
+      (record, not_put_back)
+    }
   }
 }
 

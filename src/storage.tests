@@ -20,7 +20,7 @@ fn record_with_waist(typed: Str) -> Record { engine.changed(schema(), Record.new
 test "a record is created, loaded and updated" {
   create("ada", schema(), waist("80"), day)
   expect load("ada").record == record_with_waist("80")
-  update("ada", schema(), :change(waist("81")), day)
+  _ = update("ada", schema(), :change(waist("81")), day)
   expect load("ada").record == record_with_waist("81")
 }
 
@@ -57,7 +57,7 @@ test "creating is repeated for the values and the version alone, whatever the hi
     Fs.files["ada"] = records.encode(record_with_waist("80"))
   } else {
     create("ada", schema(), waist("79"), day)
-    update("ada", schema(), :change(waist("80")), day)
+    _ = update("ada", schema(), :change(waist("80")), day)
   }
 
   before = io.read("ada")

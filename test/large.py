@@ -87,6 +87,12 @@ assert record.read_bytes() == file_of(1, entries | unknown | history(*steps, (DA
 run("copy", "ada", "workshop", "--replace")
 assert Path("workshop").read_bytes() == file_of(1, entries | unknown)
 
+# However many values aren't put back, one line lists them all.
+record.write_bytes(file_of(1, entries | unknown | history((DAY, entries))))
+told = subprocess.run([PROGRAM, "restore", "schema", "ada", "1"], capture_output=True, text=True, timeout=60)
+assert (told.returncode, told.stdout) == (0, "")
+assert told.stderr == "fitting: not put back: " + ", ".join(f"#{tag}" for tag in unknown) + "\n"
+
 
 def cpu_seconds(*arguments):
     before = resource.getrusage(resource.RUSAGE_CHILDREN)
