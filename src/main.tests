@@ -1,5 +1,6 @@
 // These tests run the real main on a simulated machine.
 import codec
+import file_details
 import shlex
 import sim
 import server/scenarios {
@@ -678,6 +679,26 @@ test "a copy leaves a record that's there, and succeeds only if it's that very c
     }
 
     expect stat_of_ada() == before
+  })
+}
+
+// ## Who can read a copy
+
+fn chmod(path: Path, mode: Int) {
+  main_host().run_function(() => file_details.chmod(path, mode))
+}
+
+fn mode_of(path: Path) -> Int? {
+  main_host().run_function(() => file_details.metadata(path, follow: true)?.mode)
+}
+
+test "a private record's copy is private" with scenarios {
+  with_tool(() => {
+    succeed("save v2 ada notes=secret")
+    chmod("ada", 0o600)
+    succeed("copy ada new")
+    expect mode_of("new") == 0o600
+    expect shown("v2 new") == shown("v2 ada")
   })
 }
 
