@@ -702,6 +702,65 @@ test "a private record's copy is private" with scenarios {
   })
 }
 
+test "a new copy is private unless everyone can read the record" with scenarios {
+  (group, others) = (each(0, 2, 4, 7), each(0, 3, 4, 6))
+  names = each("ada new", "ada new --replace", "to_ada new", "ada to_new")
+  with_tool(() => {
+    succeed("save v2 ada notes=secret")
+    chmod("ada", 0o600 + 8 * group + others)
+    main_host().run_function(() => {
+      file_details.make_symlink("ada", "to_ada")
+      file_details.make_symlink("new", "to_new")
+    })
+
+    succeed("copy {names}")
+    expect mode_of("new") == if group >= 4 and others >= 4 { 0o644 } else { 0o600 }
+  })
+}
+
+test "a copy that's there already keeps its mode" with scenarios {
+  (record_mode, copy_mode) = (each(0o600, 0o644), each(0o600, 0o640, 0o666))
+  with_tool(() => {
+    succeed("save v2 ada notes=secret")
+    succeed("copy ada workshop")
+    chmod("ada", record_mode)
+    chmod("workshop", copy_mode)
+    succeed("copy ada workshop")
+    expect mode_of("workshop") == copy_mode
+    succeed("edit v2 ada hem=1")
+    succeed("copy ada workshop --replace")
+    expect mode_of("workshop") == copy_mode
+  })
+}
+
+// A copy makes fewer than this, as the tests that pause one at each of them check.
+const max_file_operations = 25
+
+fn modes_in_outbox() -> List<Int> {
+  names = main_host().run_function(() => io.list_names("outbox"))
+  names.filter_map(name => mode_of("outbox/{name}"))
+}
+
+test "wherever a private copy is killed, it leaves only private files" with scenarios {
+  operation = each(1..=max_file_operations)
+  with_tool(() => {
+    succeed("save v2 ada notes=secret")
+    chmod("ada", 0o640)
+    main_host().run_function(() => io.make_folders("outbox"))
+    (_, killed) = sim.pause_at_file_operation(
+      operation,
+      1s,
+      () => run_command("copy ada outbox/ada"),
+      _ => main_host().kill(),
+    )
+
+    if operation == max_file_operations { expect killed is none }
+    expect modes_in_outbox().all(mode => mode == 0o600)
+    succeed("copy ada outbox/ada")
+    expect modes_in_outbox() == [0o600]
+  })
+}
+
 // ## Crashes, and commands that overlap
 
 const looks: List<Text> = ["show v2 ada", "history v2 ada"]
@@ -769,9 +828,6 @@ test "a copy loses nothing that another command writes to its file meanwhile" wi
     check_concurrent(first, second, reads: looks)
   })
 }
-
-// A copy makes fewer than this, as the tests that pause one at each of them check.
-const max_file_operations = 25
 
 test "of two commands that race to make a file, the loser changes nothing" with scenarios {
   other = each("copy cy ada", "save v2 ada hem=1")
