@@ -32,6 +32,7 @@ None.
     at once.
 17. After a `restore` with no names, each value is either as that step left it or listed as not put
     back, and never both.
+18. A new copy of a private record is private, unless the disk ignores modes.
 
 ## Other rules
 - An empty value, as in `waist=`, is refused, since it could mean zero or not taken.
@@ -74,3 +75,8 @@ None.
 - If both of `copy`'s files are at fault, a COPY that can't be reached is reported first, then RECORD,
   and then what COPY holds.
 - Copying a record that has no history onto itself succeeds, and changes nothing.
+- A record is private unless its owner, its group and the others may all read it. So one with mode 604
+  is private, and so is one that's piped in, since a pipe has mode 600.
+- A umask that takes away the owner's own rights narrows a private copy's mode further.
+- If COPY is removed just as a private record is being copied to it, or RECORD is made private or
+  removed just as a new copy of it is being made, `copy` may stop with exit 4 and write nothing.

@@ -131,6 +131,12 @@ With or without it, two kinds of file are left as they are:
 
 Copy to another name then, or remove that file first if you don't need it.
 
+If the record's mode doesn't let everyone read it, as with 600 or 640, a new copy has mode 600, and is
+never more open while it's being written. For a link, the file that it leads to counts. Any other new
+copy gets the usual mode, which your umask decides, and one that's there already keeps its own, even
+with `--replace`. **A disk that ignores modes can't keep a copy private.** On FAT, exFAT and many shared
+disks, it has whatever mode the disk gives every file.
+
 ## Schemas
 A schema is `version N`, and then a line `TAG NAME KIND` for each field. `#` begins a comment.
 Versions and tags are numbers from 0 to 4294967295. The kinds are `text`, `length UNIT` and

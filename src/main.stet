@@ -1,5 +1,6 @@
 // The command `fitting`. It reads the arguments, calls the storage engine and words its failures.
 import cli
+import file_changes
 import io
 import system
 import time { Date }
@@ -12,8 +13,8 @@ import ./report
 import ./schemas { Schema }
 import ./storage
 
-// Nothing writes a file in any way but the atomic one.
-claim never uses files except [files.read, io.update]
+// Nothing writes a file in any way but the atomic ones.
+claim never uses files except [files.read, io.update, file_changes.Snapshot.replace_if_unchanged]
 
 // Nor does a write get round the claims on these functions, as a new command's might.
 claim never uses files except [files.read, storage.create, storage.update, storage.copy_record]

@@ -591,11 +591,14 @@ test "a copy is the older program's file, wherever the history was kept" with sc
 }
 
 test "a copy that fails names the file at fault, and writes nothing" with scenarios {
-  exists = each(true, false)
+  (exists, mode) = (each(true, false), each(0o644, 0o600))
   with_tool(() => {
     succeed("save v1 bo waist=71")
     if exists { succeed("copy bo ada") }
     write_file("torn.fit", "FIT1")
+    chmod("bo", mode)
+    chmod("torn.fit", mode)
+    refuse("copy torn.fit outbox/ada", 4, "outbox/ada: no such file or folder")
     refuse("copy torn.fit ada", 3, "torn.fit is damaged: it has been cut short or added to")
     refuse("copy gone.fit ada", 4, "gone.fit: no such file or folder")
     refuse("copy bo outbox/ada", 4, "outbox/ada: no such file or folder")
@@ -761,6 +764,26 @@ test "wherever a private copy is killed, it leaves only private files" with scen
   })
 }
 
+test "a private copy stays private if the last one is removed meanwhile" with scenarios {
+  operation = each(1..=max_file_operations)
+  with_tool(() => {
+    succeed("save v2 ada notes=secret")
+    chmod("ada", 0o600)
+    succeed("copy ada workshop")
+    succeed("edit v2 ada hem=1")
+    (_, removed) = sim.pause_at_file_operation(
+      operation,
+      1s,
+      () => run_command("copy ada workshop --replace"),
+      _ => scenarios.remove_file("workshop"),
+    )
+
+    if operation == max_file_operations { expect removed is none }
+    succeed("copy ada workshop")
+    expect mode_of("workshop") == 0o600
+  })
+}
+
 // ## Crashes, and commands that overlap
 
 const looks: List<Text> = ["show v2 ada", "history v2 ada"]
@@ -785,9 +808,10 @@ test "whatever cuts off a first save, the record is whole or isn't there" with s
 }
 
 test "whatever cuts off a copy, the file is as it was or is the whole new copy" with scenarios {
-  exists = each(true, false)
+  (exists, mode) = (each(true, false), each(0o644, 0o600))
   with_tool(() => {
     succeed("save v2 bo waist=82.5 hem=0 notes=cuffs")
+    chmod("bo", mode)
     if exists { succeed("copy bo ada") }
     succeed("edit v1 bo sleeve=0 --clear waist")
     check_all_or_nothing(if exists { "copy bo ada --replace" } else { "copy bo ada" }, reads: looks)
@@ -829,12 +853,23 @@ test "a copy loses nothing that another command writes to its file meanwhile" wi
   })
 }
 
+test "the same private copy can be made twice at once" with scenarios {
+  with_tool(() => {
+    succeed("save v2 bo hem=0")
+    chmod("bo", 0o600)
+    check_concurrent("copy bo ada", "copy bo ada", reads: looks)
+  })
+}
+
 test "of two commands that race to make a file, the loser changes nothing" with scenarios {
-  other = each("copy cy ada", "save v2 ada hem=1")
-  operation = each(1..=max_file_operations)
+  other = each("copy cy ada", "copy private ada", "save v2 ada hem=1")
+  (mode, operation) = (each(0o644, 0o600), each(1..=max_file_operations))
   with_tool(() => {
     succeed("save v2 bo hem=2")
     succeed("save v2 cy hem=1")
+    succeed("save v2 private hem=1")
+    chmod("bo", mode)
+    chmod("private", 0o600)
     (first, meanwhile) = sim.pause_at_file_operation(
       operation,
       1s,
@@ -846,6 +881,7 @@ test "of two commands that race to make a file, the loser changes nothing" with 
     second = meanwhile else run_command(other)
     expect (first.exit_code, second.exit_code) is (0, 1) | (1, 0)
     expect shown("v2 ada")[3] == "hem     +{if first.exit_code == 0 { 2 } else { 1 }} cm"
+    if first.exit_code == 0 { expect mode_of("ada") == mode }
   })
 }
 

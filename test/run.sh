@@ -54,3 +54,13 @@ copy_fails 4 ada ../outbox/gone/ada
 copy_fails 4 ada ../outbox
 cmp ada ../backup
 test "$(ls -A ../outbox)" = order=17
+
+# A new copy is private if the record is. Otherwise it follows the umask.
+umask 002
+chmod 644 ada
+"$PROGRAM" copy ada ../outbox/public
+chmod 640 ada
+"$PROGRAM" copy ../link ../outbox/private
+ls -l ../outbox/public | grep -q '^-rw-rw-r--'
+ls -l ../outbox/private | grep -q '^-rw-------'
+cmp ../outbox/public ../outbox/private
