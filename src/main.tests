@@ -194,6 +194,28 @@ test "a mistake in the command line changes nothing" with scenarios {
   })
 }
 
+test "no option but --clear can be given twice" with scenarios {
+  repeats = [
+    ("edit v1 ada waist=2 --date 2027-01-01 --date 2020-01-01", "--date"),
+    ("edit --date=2027-01-01 v1 ada --clear waist --date 2027-01-01", "--date"),
+    ("save v1 bo --date=2027-01-01 --date=2027-01-01", "--date"),
+    ("restore v1 ada 1 --date 2027-01-01 --date 2020-01-01", "--date"),
+    ("show v1 ada --step 1 --step 1", "--step"),
+    ("copy --replace ada bo --replace", "--replace"),
+  ]
+
+  (arguments, option) = each(repeats)
+  with_tool(() => {
+    succeed("save v1 ada waist=80")
+    changes_before = main_host().edit_disk(disk => disk.changes_tried)
+    result = run_command(arguments)
+    expect result.exit_code == 2 and result.stdout == ""
+    expect result.stderr.contains("{option} was given twice")
+    expect main_host().edit_disk(disk => disk.changes_tried) == changes_before
+    succeed("edit v1 ada --clear waist --clear sleeve")
+  })
+}
+
 test "a reader that goes away ends show quietly" with scenarios {
   with_tool(() => {
     succeed("save v1 ada")
