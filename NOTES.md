@@ -80,3 +80,4 @@ None.
 - A umask that takes away the owner's own rights narrows a private copy's mode further.
 - If COPY is removed just as a private record is being copied to it, or RECORD is made private or
   removed just as a new copy of it is being made, `copy` may stop with exit 4 and write nothing.
+- `--help` prints the help and runs nothing, however often it's given.

@@ -37,6 +37,8 @@ or `./year=2027/ada.fit`. `shop/year=2027/ada.fit` needs none, and `show`, `hist
 any name. The rule doesn't catch the slip when the first field's name has a `/` in it, as in
 `in/seam=80`.
 
+Giving any option but `--clear` twice is a mistake in the command line too, even with the same value.
+
 | Exit code | Meaning |
 |-|-|
 | 1 | Refused: an unknown field, a bad value, a value that has to be kept, a record that exists, a step that doesn't, or a history or a different record in a copy's way |

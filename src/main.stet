@@ -72,17 +72,39 @@ data Failure { outcome: Outcome, message: Text }
 
 fn main() -> u8 {
   // The command that was typed is run, and a failure never ends with the code for success.
-  claim cli.read<Command> called and execute.calls.size <= 1
-  claim after cli.read<Command>(_, _, _, _, _) returned command { execute(command) called }
+  claim read_command called and execute.calls.size <= 1
+  claim after read_command() returned command { execute(command) called }
   claim if result == 0 { execute never failed }
   claim if result == 0 { execute returned _ or cli.report returned 0 }
 
-  command = cli.read<Command>("fitting") catch e { return cli.report(e) }
+  command = read_command() catch e { return cli.report(e) }
   run(command) catch failure {
     return io.report(failure.outcome.exit_code, "fitting: {system.unquoted_line(failure.message)}")
   }
 
   0
+}
+
+fn read_command() -> Command {
+  claim if succeeds {
+    last cli.read<Command> returned command and command == result
+  }
+
+  claim if fails {
+    cli.read<Command> failed or is_flag_repeated(flag: "--replace") returned true
+  }
+
+  command = cli.read<Command>("fitting", reject_repeats: true)
+
+  // `reject_repeats` only covers the options that take a value.
+  if is_flag_repeated("--replace") { fail cli.invalid("fitting", "--replace was given twice") }
+  command
+}
+
+fn is_flag_repeated(flag: Str) -> Bool {
+  arguments = Env.args()
+  options_end = arguments.find_where(argument => argument == "--") else arguments.size
+  arguments[..options_end].count(argument => argument == flag) > 1
 }
 
 fn run(command: Command) fails Failure {

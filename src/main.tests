@@ -216,6 +216,14 @@ test "no option but --clear can be given twice" with scenarios {
   })
 }
 
+test "a file named after an option isn't a second use of it" with scenarios {
+  with_tool(() => {
+    succeed("save v1 ada waist=80")
+    succeed("copy --replace -- ada --replace")
+    expect shown("v1 ./--replace") == shown("v1 ada")
+  })
+}
+
 test "a reader that goes away ends show quietly" with scenarios {
   with_tool(() => {
     succeed("save v1 ada")
