@@ -139,6 +139,15 @@ copy gets the usual mode, which your umask decides, and one that's there already
 with `--replace`. **A disk that ignores modes can't keep a copy private.** On FAT, exFAT and many shared
 disks, it has whatever mode the disk gives every file.
 
+**A copy that's cut off, even by Ctrl-C, can leave a hidden file in the copy's folder.** It can hold all
+that the record held then, including a note that you clear later. Its name is a dot, the copy's name, 16
+letters and digits, and `.saving~`, so `fitting copy ada.fit ws/ada.fit` can leave
+`ws/.ada.fit.6848655ffddfb0b6.saving~`. Copying to the same name again removes it, if the disk has locks,
+but copying to another name doesn't. So before you send a whole folder, and while no command is writing
+there, get rid of any such files:
+
+    rm -f ws/.*.saving~
+
 ## Schemas
 A schema is `version N`, and then a line `TAG NAME KIND` for each field. `#` begins a comment.
 Versions and tags are numbers from 0 to 4294967295. The kinds are `text`, `length UNIT` and
@@ -166,7 +175,8 @@ lowest tag that reads as one or more steps.
 
 A field that's not taken has no entry. A value in any other form is kept as it is. A save writes a
 hidden file beside the record, syncs it and renames it into place. If a crash leaves the hidden file
-behind, the next save of that record removes it.
+behind, the next save of that record removes it. On a disk that has no locks, that save waits for you to
+remove it instead.
 
 ## What's proved and what's tested
 The rules below are proved for every input, given the standard library's own claims. They cover what a
