@@ -210,7 +210,8 @@ That those bytes survive a crash, or another command at the same time, is only t
 - `edit` and `restore` never replace a damaged file, and `save` never reports one as an existing record.
 - No command refuses a record for the version that saved it. Once its arguments, schema and date are
   accepted, it fails only for a refused change, a missing step, a damaged or missing record, a
-  different record in the way of `save`, a history in the way of `copy`, or a failure to read or write.
+  different record in the way of `save` or `copy`, a history in the way of `copy`, or a failure to read
+  or write. That includes finding, too late to make it private, that a new copy has to be.
   (This doesn't rule out a panic. An edit panics, and changes nothing, if a forged file leaves no tag
   for the history.)
 - A command that fails doesn't end with exit code 0.
@@ -223,19 +224,25 @@ That those bytes survive a crash, or another command at the same time, is only t
 - The last step is always the record as it stands. What the older program has changed since the last
   written step is shown as one more, with no date. **That step isn't safe until it's written,** by the
   next edit or restore of this program's that changes a value. Until then the older program can change
-  it, and if it's the record's only step, `copy` can replace the record.
+  it, and if it's the record's only step, `copy --replace` can replace the record.
 - `restore` gives each field that it puts back the very bytes that it had at that step, or none, so a
   unit stays and zero is never confused with not taken. It changes no other field, and neither
   changes nor brings back a value that the schema doesn't recognize.
 - A restore to a step that exists is accepted exactly when each field that you name is in the schema
   and holds nothing unrecognized, then or now.
+- After a restore with no names, each value is either as that step left it or on the list of those not
+  put back, and never both. With names, the list is empty. One line is printed unless it's empty. Turning
+  the list into labels is only tested.
 
 **Copying**
-- `copy` makes one write, to COPY. The copy holds RECORD's present values and version, and nothing else.
+- `copy` writes only to COPY. The copy holds RECORD's present values and version, and nothing else.
   So records with the same values and version give the same bytes, whatever their histories and
   whatever the copy replaces.
-- It never replaces a damaged file, or a record in which this program has written a step. Nothing else
-  that COPY holds stops it.
+- It never replaces a damaged file, or a record in which this program has written a step. Without
+  `--replace`, any file that's there keeps its bytes, and a record with other values or another version
+  is refused. Nothing else that COPY holds stops it.
+- A new copy is made with mode 600 unless the record was found to be readable by everyone. Finding that
+  out, and the mode that the file ends up with, are only tested.
 - A copy reads back as those values and that version, with one step that has no date. (The exception
   is a forged record with a second whole history among its values. That's copied like any other value,
   and is then read as the copy's history.)
@@ -255,8 +262,11 @@ That those bytes survive a crash, or another command at the same time, is only t
 - That a kill, a power cut or a failing disk leaves the old record or the new one, and likewise for a
   copy. Each is simulated at every file operation, and the built program is also killed during real
   saves.
-- That commands which run at once lose nothing. Both this and surviving a crash rest on the standard
-  library's atomic update, which makes every write.
+- That commands which run at once lose nothing, and that of two which race to make a file, the loser
+  changes nothing without `--replace`. Both this and surviving a crash rest on the standard library's
+  atomic updates, which make every write.
+- Which modes count as private, that a private copy is never more open while it's being written, and
+  that any other copy gets the usual mode or keeps its own.
 - The labels, order and words of `history`'s rows, and the lines that give a step's number and date.
 - That today's date is the time zone's, and which dates and step numbers are mistakes.
 - That a step takes room only for what it changed, and that 10,000 steps don't make a command 20 times
@@ -264,8 +274,8 @@ That those bytes survive a crash, or another command at the same time, is only t
 - Lining up the rows, and escaping what isn't safe to print so that a text can still be read back.
 - That a sound schema is accepted and keeps its order, which names it allows, that other line breaks
   can't hide a field, and that `mm`, `cm` and `in` stand for the right units.
-- Splitting the command line into a command and its arguments, that a sound one is accepted, and
-  each failure's message and exit code.
+- Splitting the command line into a command and its arguments, that a sound one is accepted, that a
+  repeated option isn't, and each failure's message and exit code.
 - That `./` before a record's name reaches the same file.
 - That the bytes are those described above. A second encoder checks a 24 MB record, its history and
   its copy.
