@@ -208,8 +208,15 @@ pub fn copy_record(from: Path, to: Path, may_replace: Bool) {
 
   claim succeeds == (io.update returned _ or create_private returned true)
 
-  // A COPY that can't be reached is reported first, and only taking its turn finds that out.
-  private_copy = new_private_copy(from, to) catch e { return io.update(to, _ => fail e) }
+  private_copy = new_private_copy(from, to) catch e {
+    // A COPY that can't be reached is reported first, and only taking its turn finds that out.
+    return io.update(to, _ => {
+      claim fails
+
+      fail e
+    })
+  }
+
   if private_copy is some(file) and create_private(to, file) { return }
 
   // The record is read during the copy's turn. If it were read earlier, its values might replace a
@@ -224,7 +231,7 @@ pub fn copy_record(from: Path, to: Path, may_replace: Bool) {
     claim if fails {
       load failed
         or copied_file failed
-        or readers_of failed
+        or file_details.metadata failed
         or (existing is none and last readers_of(from) returned readers and readers != :everyone)
     }
 
@@ -248,6 +255,10 @@ fn new_private_copy(from: Path, to: Path) -> List<u8>? {
     any load(path) returned history { path == from and records.is_file_of(file, history.record) }
   }
 
+  claim if fails {
+    file_details.metadata failed or io.stat failed or load failed
+  }
+
   if readers_of(from) != :only_some or io.stat(to) is not none { return none }
   records.encode(load(from).record)
 }
@@ -269,6 +280,7 @@ fn create_private(path: Path, file: [u8]) -> Bool {
   }
 
   claim (succeeds and result) == (Snapshot.replace_if_unchanged returned _)
+  claim if fails { Snapshot.replace_if_unchanged failed }
 
   nothing = Snapshot { bytes: none }
   nothing.replace_if_unchanged(path, file, private_mode) catch io.Error { reason: :changed, .. } {
