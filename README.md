@@ -118,8 +118,9 @@ nothing that you cleared or replaced:
 It's the very file that the older program would write, and can be edited like any other record. `copy`
 takes no schema, so a value that your version doesn't recognize is copied too.
 
-If workshop.fit is that very copy already, `copy` succeeds and changes nothing. If it's a record with no
-history, and with other values or another version, `copy` refuses (exit 1) unless you ask to replace it:
+If workshop.fit is that very copy already, `copy` changes nothing. It succeeds, unless that file is
+read-only (exit 4). If it's a record with no history, and with other values or another version, `copy`
+refuses (exit 1) unless you ask to replace it:
 
     fitting copy ada.fit workshop.fit --replace
 
@@ -156,7 +157,8 @@ and a length can't be negative.
 
 A new version may add, drop, reorder or rename fields. It may also change a field's unit, since a
 stored value is always shown in the unit that it was taken in. The tag is what identifies a field,
-so **never give an old tag to a new field,** and give a field a new tag if its kind changes.
+so **never give an old tag to a new field,** and give a field a new tag if its kind changes. An old
+tag on a new field of the same kind looks just like a renaming, and can't be detected.
 
 ## The file
 Numbers are big-endian, with their sizes in bytes in parentheses.
@@ -173,7 +175,8 @@ oldest first. Each has a `date`, or none, and `updates`, a map from each tag tha
 `put(value)` or `remove`. So step 1 holds a copy of every value. The history is the entry with the
 lowest tag that reads as one or more steps.
 
-A field that's not taken has no entry. A value in any other form is kept as it is. A save writes a
+A field that's not taken has no entry. A value in any other form is kept as it is, whatever its tag and
+however it begins. A save writes a
 hidden file beside the record, syncs it and renames it into place. If a crash leaves the hidden file
 behind, the next save of that record removes it. On a disk that has no locks, that save waits for you to
 remove it instead.
