@@ -62,6 +62,43 @@ test "a saved record is shown under an older and a newer schema" with scenarios 
   })
 }
 
+test "a repeated save and a run of refusals leave every byte as it was" with scenarios {
+  with_tool(() => {
+    write_file("suits1", with_client)
+    later =
+      "# Suits\r\nversion 3\r\n2 girth length in  # was waist\r\n3 sleeve text\r\n1 client text\r\n"
+    write_file("suits3", later)
+    succeed(`save suits1 ada 'client=Ada "A" King' waist=71.50 sleeve=-0 --date 2027-01-04`)
+    saved = read_file_bytes("ada")
+    succeed(`save suits1 ada sleeve=0 waist=71.5 'client=Ada "A" King' --date 2027-02-01`)
+    expect read_file_bytes("ada") == saved
+
+    kept = "sleeve: it holds a value that this version doesn't recognize, and must keep"
+    refuse("edit suits3 ada girth=28 --clear sleeve --date 2027-02-02", 1, kept)
+    no_record = "suits1 is damaged: it doesn't begin as a fitting record does"
+    refuse("copy ada suits1 --replace", 3, no_record)
+    expect read_file("suits1") == with_client
+    too_fine = "sleeve: expected a number with at most four decimal places, such as 82.5"
+    refuse("edit suits1 ada waist=70 sleeve=0.00001 --date 2027-02-03", 1, too_fine)
+    refuse("restore suits1 ada 2 --date 2027-02-04", 1, "ada has no such step. Its last is step 1")
+    expect shown("suits3 ada --step 1") == [
+      "Step 1 of 1, 2027-01-04, shown under version 3",
+      "girth   71.5 cm",
+      "sleeve  not recognized by this version (kept)",
+      `client  "Ada \"A\" King"`,
+    ]
+  })
+}
+
+test "a schema that gives a tag twice is refused at that line" with scenarios {
+  with_tool(() => {
+    write_file("twice", "version 1\n2 waist length cm\n2 hip length cm\n")
+    result = run_command("save twice bo waist=80 --date 2027-01-04")
+    expect result.exit_code == 2 and result.stdout == "" and result.stderr.contains("twice:3:")
+    expect read_file_bytes("bo") is none
+  })
+}
+
 test "a save that's refused writes nothing" with scenarios {
   with_tool(() => {
     refuse("save v1 ada waist=80 hem=1", 1, "hem: this version of the schema has no such field")
@@ -766,6 +803,16 @@ test "a copy that's there already keeps its mode" with scenarios {
   })
 }
 
+test "a save or a copy can't be repeated on a file that's read-only" with scenarios {
+  command = each("save v1 ada waist=80", "copy bo ada")
+  with_tool(() => {
+    succeed("save v1 bo waist=80")
+    succeed(command)
+    chmod("ada", 0o444)
+    refuse(command, 4, "ada: access is denied")
+  })
+}
+
 // A copy makes fewer than this, as the tests that pause one at each of them check.
 const max_file_operations = 25
 
@@ -811,6 +858,33 @@ test "a private copy stays private if the last one is removed meanwhile" with sc
     if operation == max_file_operations { expect removed is none }
     succeed("copy ada workshop")
     expect mode_of("workshop") == 0o600
+  })
+}
+
+test "a copy stops if it learns too late that its new file has to be private" with scenarios {
+  is_there = each(true, false)
+  with_tool(() => {
+    succeed("save v2 ada notes=secret")
+    var exit_codes = List<Int>()
+    for operation in 1..=max_file_operations {
+      chmod("ada", if is_there { 0o600 } else { 0o644 })
+      if is_there { succeed("copy ada workshop{operation}") }
+      (result, _) = sim.pause_at_file_operation(
+        operation,
+        1s,
+        () => run_command("copy ada workshop{operation}"),
+        _ => if is_there {
+          scenarios.remove_file("workshop{operation}")
+        } else {
+          chmod("ada", 0o600)
+        },
+      )
+
+      exit_codes.push_unique(result.exit_code)
+      if result.exit_code == 4 { expect mode_of("./workshop{operation}") is none }
+    }
+
+    expect exit_codes.sorted() == [0, 4]
   })
 }
 

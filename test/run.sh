@@ -64,3 +64,10 @@ chmod 640 ada
 ls -l ../outbox/public | grep -q '^-rw-rw-r--'
 ls -l ../outbox/private | grep -q '^-rw-------'
 cmp ../outbox/public ../outbox/private
+
+# A pipe is private, and can only be read once. So its copy, or its fault, comes from that one read.
+cat ada | "$PROGRAM" copy /dev/stdin ../outbox/piped
+ls -l ../outbox/piped | grep -q '^-rw-------'
+cmp ../outbox/public ../outbox/piped
+head -c 30 ada | copy_fails 3 /dev/stdin ../outbox/torn 2> ../told
+grep -q '/dev/stdin is damaged: it has been cut short' ../told
