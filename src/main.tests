@@ -9,36 +9,105 @@ import server/scenarios {
 }
 import ./history as histories
 
-const v1 = "version 1\n1 waist length cm\n2 sleeve adjustment cm\n"
-const v2 = "version 2\n1 waist length cm\n2 sleeve adjustment cm\n3 hem adjustment cm\n4 notes text"
+// ## The machine
 
-fn with_tool(scene: fn()) {
-  scenarios.run(main, autostart: false, files: [("v1", v1), ("v2", v2)], scene)
+// Every test starts with these schemas, in files of the same names, and none writes over them.
+pub const v1 = "version 1\n1 waist length cm\n2 sleeve adjustment cm\n"
+
+pub const v2 =
+  "version 2\n1 waist length cm\n2 sleeve adjustment cm\n3 hem adjustment cm\n4 notes text"
+
+// Another shop's schemas have the client's name, and change the waist's unit.
+pub const suits1 = "version 1\n1 client text\n2 waist length cm\n3 sleeve adjustment cm\n"
+
+pub const suits2 =
+  "version 2\n1 client text\n2 waist length in\n3 sleeve adjustment cm\n4 hem adjustment cm\n"
+
+// A copy makes fewer than this, as the tests that pause one at each of them check.
+pub const max_file_operations = 25
+
+pub fn with_tool(scene: fn()) {
+  scenarios.run(
+    main,
+    autostart: false,
+    files: [("v1", v1), ("v2", v2), ("suits1", suits1), ("suits2", suits2)],
+    scene,
+  )
 }
 
-fn succeed(arguments: Str) { expect run_command(arguments) == CommandResult {} }
+// ## Running a command
 
-// Runs a command that only reads, and returns its lines.
-fn printed(arguments: Str) -> List<Text> {
-  changes_before = main_host().edit_disk(disk => disk.changes_tried)
-  result = run_command(arguments)
-  expect result.exit_code == 0 and result.stderr == ""
-  expect main_host().edit_disk(disk => disk.changes_tried) == changes_before
-  result.stdout.lines().map(line => copy line)
-}
-
-fn shown(arguments: Str) -> List<Text> { printed("show {arguments}") }
-
-fn stored() -> histories.History {
-  histories.decode(read_file_bytes("ada") else panic("it has been saved"))
-}
+pub fn succeed(arguments: Str) { expect run_command(arguments) == CommandResult {} }
 
 // Expects the command to fail in this way, and to leave the file "ada" as it was.
-fn refuse(arguments: Str, exit_code: u8, message: Str) {
+pub fn refuse(arguments: Str, exit_code: u8, message: Str) {
   before = read_file_bytes("ada")
   expect run_command(arguments) == CommandResult { exit_code, stderr: "fitting: {message}\n" }
   expect read_file_bytes("ada") == before
 }
+
+pub fn restore_all_but(labels: Str, arguments: Str) {
+  expect run_command(arguments) == CommandResult { stderr: "fitting: not put back: {labels}\n" }
+}
+
+// Expects exit 2 with no output, and a message, of which only a part is known.
+pub fn refuse_as_mistake(arguments: Str, mentions: Str = "") {
+  result = run_command(arguments)
+  expect result.exit_code == 2 and result.stdout == ""
+  expect result.stderr != "" and result.stderr.contains(mentions)
+}
+
+// Expects that no change to the disk is even tried.
+pub fn without_writing<T>(commands: fn() -> T) -> T {
+  changes_before = main_host().edit_disk(disk => disk.changes_tried)
+  result = commands()
+  expect main_host().edit_disk(disk => disk.changes_tried) == changes_before
+  result
+}
+
+// Runs a command that only reads, and returns its lines.
+pub fn printed(arguments: Str) -> List<Text> {
+  result = without_writing(() => run_command(arguments))
+  expect result.exit_code == 0 and result.stderr == ""
+  result.stdout.lines().map(line => copy line)
+}
+
+pub fn shown(arguments: Str) -> List<Text> { printed("show {arguments}") }
+
+// ## Its files
+
+pub fn stored() -> histories.History {
+  histories.decode(read_file_bytes("ada") else panic("it has been saved"))
+}
+
+pub fn dates() -> List<Text> {
+  stored().written.filter_map(step => step.date.map(date => "{date}"))
+}
+
+pub fn chmod(path: Path, mode: Int) {
+  main_host().run_function(() => file_details.chmod(path, mode))
+}
+
+pub fn mode_of(path: Path) -> Int? {
+  main_host().run_function(() => file_details.metadata(path, follow: true)?.mode)
+}
+
+// ## The older program
+
+// The older program's save or edit. It was just these calls, and it knew nothing of a history.
+pub fn write_as_older(schema_file: Str, changes: Changes) {
+  schema = schemas.parse(read_file(schema_file) else panic("the test wrote it"))
+  var record = records.Record.new(schema.version)
+  if read_file_bytes("ada") is some(file) { record = records.decode(file) }
+  write_file("ada", records.encode(engine.changed(schema, record, changes)))
+}
+
+// Reads the bytes of a file that the older program really saved. Spaces are ignored.
+pub fn file_from_hex(digits: Str) -> List<u8> {
+  codec.from_hex(digits.replace(" ", "")) else panic("it's hex")
+}
+
+// ## Saving and editing
 
 test "a saved record is shown under an older and a newer schema" with scenarios {
   with_tool(() => {
@@ -64,7 +133,6 @@ test "a saved record is shown under an older and a newer schema" with scenarios 
 
 test "a repeated save and a run of refusals leave every byte as it was" with scenarios {
   with_tool(() => {
-    write_file("suits1", with_client)
     later =
       "# Suits\r\nversion 3\r\n2 girth length in  # was waist\r\n3 sleeve text\r\n1 client text\r\n"
     write_file("suits3", later)
@@ -77,7 +145,7 @@ test "a repeated save and a run of refusals leave every byte as it was" with sce
     refuse("edit suits3 ada girth=28 --clear sleeve --date 2027-02-02", 1, kept)
     no_record = "suits1 is damaged: it doesn't begin as a fitting record does"
     refuse("copy ada suits1 --replace", 3, no_record)
-    expect read_file("suits1") == with_client
+    expect read_file("suits1") == suits1
     too_fine = "sleeve: expected a number with at most four decimal places, such as 82.5"
     refuse("edit suits1 ada waist=70 sleeve=0.00001 --date 2027-02-03", 1, too_fine)
     refuse("restore suits1 ada 2 --date 2027-02-04", 1, "ada has no such step. Its last is step 1")
@@ -93,8 +161,7 @@ test "a repeated save and a run of refusals leave every byte as it was" with sce
 test "a schema that gives a tag twice is refused at that line" with scenarios {
   with_tool(() => {
     write_file("twice", "version 1\n2 waist length cm\n2 hip length cm\n")
-    result = run_command("save twice bo waist=80 --date 2027-01-04")
-    expect result.exit_code == 2 and result.stdout == "" and result.stderr.contains("twice:3:")
+    refuse_as_mistake("save twice bo waist=80 --date 2027-01-04", mentions: "twice:3:")
     expect read_file_bytes("bo") is none
   })
 }
@@ -225,8 +292,7 @@ test "a mistake in the command line changes nothing" with scenarios {
   with_tool(() => {
     succeed("save v1 ada waist=80")
     before = read_file_bytes("ada")
-    result = run_command(each("", "edit v1", "edit v1 ada sleeve=0 --clear", "show v1 ada waist=1"))
-    expect result.exit_code == 2 and result.stdout == "" and result.stderr != ""
+    refuse_as_mistake(each("", "edit v1", "edit v1 ada sleeve=0 --clear", "show v1 ada waist=1"))
     expect read_file_bytes("ada") == before
   })
 }
@@ -244,11 +310,7 @@ test "no option but --clear can be given twice" with scenarios {
   (arguments, option) = each(repeats)
   with_tool(() => {
     succeed("save v1 ada waist=80")
-    changes_before = main_host().edit_disk(disk => disk.changes_tried)
-    result = run_command(arguments)
-    expect result.exit_code == 2 and result.stdout == ""
-    expect result.stderr.contains("{option} was given twice")
-    expect main_host().edit_disk(disk => disk.changes_tried) == changes_before
+    without_writing(() => refuse_as_mistake(arguments, mentions: "{option} was given twice"))
     succeed("edit v1 ada --clear waist --clear sleeve")
   })
 }
@@ -272,27 +334,22 @@ test "a reader that goes away ends show quietly" with scenarios {
 
 // ## A record that was left out
 
-const with_client = "version 1\n1 client text\n2 waist length cm\n3 sleeve adjustment cm\n"
-
 // Expects to be told that `argument` isn't a record, with no change to the disk even tried.
 fn refuse_as_left_out(arguments: Str, argument: Str) {
-  changes_before = main_host().edit_disk(disk => disk.changes_tried)
   message = "the record's name seems to be missing. For a file of that name, write ./{argument}"
-  refuse(arguments, 2, "{argument}: {message}")
-  expect main_host().edit_disk(disk => disk.changes_tried) == changes_before
+  without_writing(() => refuse(arguments, 2, "{argument}: {message}"))
 }
 
 test "a save or an edit whose record was left out is refused" with scenarios {
   with_tool(() => {
-    write_file("v1", with_client)
-    refuse_as_left_out("save v1 waist=80 sleeve=0", "waist=80")
-    refuse("show v1 ./waist=80", 4, "./waist=80: no such file or folder")
-    refuse_as_left_out("save v1 'clinet=c/o Ada' waist=wide", "clinet=c/o Ada")
+    refuse_as_left_out("save suits1 waist=80 sleeve=0", "waist=80")
+    refuse("show suits1 ./waist=80", 4, "./waist=80: no such file or folder")
+    refuse_as_left_out("save suits1 'clinet=c/o Ada' waist=wide", "clinet=c/o Ada")
 
-    succeed("save v1 ./waist=80 waist=71 sleeve=0")
-    refuse_as_left_out("edit v1 waist=80 sleeve=1", "waist=80")
-    succeed("edit v1 ./waist=80 client=a=b")
-    expect shown("v1 waist=80") == [
+    succeed("save suits1 ./waist=80 waist=71 sleeve=0")
+    refuse_as_left_out("edit suits1 waist=80 sleeve=1", "waist=80")
+    succeed("edit suits1 ./waist=80 client=a=b")
+    expect shown("suits1 waist=80") == [
       "Saved under version 1, shown under version 1",
       `client  "a=b"`,
       "waist   71 cm",
@@ -300,7 +357,7 @@ test "a save or an edit whose record was left out is refused" with scenarios {
     ]
 
     write_file("shop/year=2027/about.txt", "This year's clients\n")
-    succeed("save v1 shop/year=2027/ada.fit waist=71")
+    succeed("save suits1 shop/year=2027/ada.fit waist=71")
   })
 }
 
@@ -374,10 +431,6 @@ test "a record of any name can be saved, edited and shown" (parts: Parts) with s
 
 // ## Dates
 
-fn dates() -> List<Text> {
-  stored().written.filter_map(step => step.date.map(date => "{date}"))
-}
-
 test "a step has the date that's given, in any order" with scenarios {
   with_tool(() => {
     succeed("save v1 ada waist=80 --date 2028-02-29")
@@ -399,8 +452,7 @@ test "a bad date is a mistake in the command line" with scenarios {
       "edit v1 ada waist=81",
       "restore v1 ada 1",
     ] {
-      result = run_command("{command} --date {date}")
-      expect result.exit_code == 2 and result.stdout == "" and result.stderr.contains("--date")
+      refuse_as_mistake("{command} --date {date}", mentions: "--date")
     }
 
     expect read_file_bytes("ada") == before and read_file_bytes("bo") is none
@@ -422,16 +474,11 @@ test "a step's date is today's in this computer's time zone" with scenarios {
 
 // ## Looking back
 
-const with_hem =
-  "version 2\n1 client text\n2 waist length in\n3 sleeve adjustment cm\n4 hem adjustment cm\n"
-
 test "history has a row for a tag that the schema lacks" with scenarios {
   with_tool(() => {
-    write_file("v1", with_client)
-    write_file("v2", with_hem)
-    refuse("history v1 bo", 4, "bo: no such file or folder")
-    succeed("save v2 bo hem=-1.5 waist=32.5 --date 2028-02-29")
-    expect printed("history v1 bo") == [
+    refuse("history suits1 bo", 4, "bo: no such file or folder")
+    succeed("save suits2 bo hem=-1.5 waist=32.5 --date 2028-02-29")
+    expect printed("history suits1 bo") == [
       "Step 1, 2028-02-29",
       "  waist  not taken -> 32.5 in",
       "  #4     not taken -> not recognized by this version (kept)",
@@ -477,24 +524,18 @@ test "a step that isn't there is told apart from one that isn't a number" with s
 
 // ## Going back
 
-fn restore_all_but(labels: Str, arguments: Str) {
-  expect run_command(arguments) == CommandResult { stderr: "fitting: not put back: {labels}\n" }
-}
-
 test "a slip is put right in a record that the older program saved" with scenarios {
   with_tool(() => {
-    write_file("v1", with_client)
-    write_file("v2", with_hem)
     saved = "46495431 000000000000004d 311f3b7e 00000002 0000000000000003"
       + " 00000001 0000000000000009 54416461204b696e67"
       + " 00000002 000000000000000a 4c69000000000004630c"
       + " 00000004 000000000000000a 41630000000000002710"
-    write_file("ada", codec.from_hex(saved.replace(" ", "")) else panic("it's hex"))
-    succeed("edit v1 ada sleeve=0 waist=17 --date 2027-01-05")
-    succeed("edit v2 ada hem=0 sleeve=0 --clear client --date 2026-12-30")
-    restore_all_but("#4", "restore v1 ada 1 --date 2027-01-06")
-    succeed("restore v2 ada 1 waist sleeve --date 2027-01-07")
-    expect printed("history v2 ada") == [
+    write_file("ada", file_from_hex(saved))
+    succeed("edit suits1 ada sleeve=0 waist=17 --date 2027-01-05")
+    succeed("edit suits2 ada hem=0 sleeve=0 --clear client --date 2026-12-30")
+    restore_all_but("#4", "restore suits1 ada 1 --date 2027-01-06")
+    succeed("restore suits2 ada 1 waist sleeve --date 2027-01-07")
+    expect printed("history suits2 ada") == [
       "Step 1, no date",
       `  client  not taken -> "Ada King"`,
       "  waist   not taken -> 28.75 in",
@@ -511,7 +552,7 @@ test "a slip is put right in a record that the older program saved" with scenari
       "  sleeve  0 cm (checked, no change) -> not taken",
     ]
 
-    expect shown("v1 ada --step 3") == [
+    expect shown("suits1 ada --step 3") == [
       "Step 3 of 4, 2026-12-30, shown under version 1",
       "client  not taken",
       "waist   17 cm",
@@ -545,29 +586,20 @@ test "restore passes over a value that isn't recognized, and refuses it by name"
 
 test "a restore with no names lists what it didn't put back" with scenarios {
   with_tool(() => {
-    write_file("v1", with_client)
-    write_file("v2", "{with_hem}5 notes text")
-    succeed("save v2 ada client=Ada waist=28 hem=1 notes=secret --date 2027-01-04")
-    succeed("edit v2 ada waist=30 sleeve=0 hem=2 --clear notes --date 2027-01-05")
-    restore_all_but("#4, #5", "restore v1 ada 1 --date 2027-01-06")
-    restore_all_but("#4, #5", "restore v1 ada 1 --date 2027-01-07")  // This one adds no step.
+    write_file("with_notes", "{suits2}5 notes text")
+    succeed("save with_notes ada client=Ada waist=28 hem=1 notes=secret --date 2027-01-04")
+    succeed("edit with_notes ada waist=30 sleeve=0 hem=2 --clear notes --date 2027-01-05")
+    restore_all_but("#4, #5", "restore suits1 ada 1 --date 2027-01-06")
+    restore_all_but("#4, #5", "restore suits1 ada 1 --date 2027-01-07")  // This one adds no step.
     expect dates() == ["2027-01-04", "2027-01-05", "2027-01-06"]
 
-    succeed("restore v1 ada 1 waist")
-    succeed("restore v1 ada 2")
-    succeed("restore v2 ada 1")
+    succeed("restore suits1 ada 1 waist")
+    succeed("restore suits1 ada 2")
+    succeed("restore with_notes ada 1")
   })
 }
 
 // ## Computers that aren't updated yet
-
-// The older program's save or edit. It was just these calls, and it knew nothing of a history.
-fn write_as_older(schema_file: Str, changes: Changes) {
-  schema = schemas.parse(read_file(schema_file) else panic("the test wrote it"))
-  var record = records.Record.new(schema.version)
-  if read_file_bytes("ada") is some(file) { record = records.decode(file) }
-  write_file("ada", records.encode(engine.changed(schema, record, changes)))
-}
 
 test "a field can have any tag, even the one that holds the history" with scenarios {
   tag = each(0, 4_051_113_060, 4_051_113_061, 4_294_967_295)
@@ -615,26 +647,28 @@ test "an edit that changes nothing frees the history's tag for the older program
 
 test "a copy has the values as they stand, and can take the last copy's place" with scenarios {
   with_tool(() => {
-    write_file("v1", "{with_client}4 notes text")
-    write_file("v2", with_hem.replace("4 hem", "4 notes text\n5 hem"))
-    succeed("save v2 ada 'client=Ada King' waist=28.75 'notes=slow to pay' hem=0 --date 2027-01-04")
-    succeed("edit v1 ada waist=74 --clear notes --date 2027-01-05")
+    write_file("coats1", "{suits1}4 notes text")
+    write_file("coats2", suits2.replace("4 hem", "4 notes text\n5 hem"))
+    succeed(
+      "save coats2 ada 'client=Ada King' waist=28.75 'notes=slow to pay' hem=0 --date 2027-01-04"
+    )
+    succeed("edit coats1 ada waist=74 --clear notes --date 2027-01-05")
     before = read_file_bytes("ada")
     succeed("copy ada order=17")
     expect read_file_bytes("ada") == before
     expect read_file_bytes("order=17") is some(file) and not file.contains("slow to pay")
-    expect printed("history v2 order=17") == [
+    expect printed("history coats2 order=17") == [
       "Step 1, no date",
       `  client  not taken -> "Ada King"`,
       "  waist   not taken -> 74 cm",
       "  hem     not taken -> 0 cm (checked, no change)",
     ]
 
-    succeed("edit v1 ada sleeve=-1.5 --clear waist --date 2027-01-06")
+    succeed("edit coats1 ada sleeve=-1.5 --clear waist --date 2027-01-06")
     refuse("copy ada order=17", 1, "order=17 {is_different}")
-    expect shown("v2 order=17")[2..4] == ["waist   74 cm", "sleeve  not taken"]
+    expect shown("coats2 order=17")[2..4] == ["waist   74 cm", "sleeve  not taken"]
     succeed("copy ada order=17 --replace")
-    expect shown("v2 order=17") == [
+    expect shown("coats2 order=17") == [
       "Saved under version 1, shown under version 2",
       `client  "Ada King"`,
       "waist   not taken",
@@ -678,8 +712,7 @@ test "copy takes two names, and no schema or date" with scenarios {
   arguments = each("", "ada", "ada bo cy", "v1 ada bo", "ada bo --date 2027-01-05")
   with_tool(() => {
     succeed("save v1 ada waist=71")
-    result = run_command("copy {arguments}")
-    expect result.exit_code == 2 and result.stdout == "" and result.stderr != ""
+    refuse_as_mistake("copy {arguments}")
     expect read_file_bytes("bo") is none
   })
 }
@@ -712,7 +745,7 @@ test "a copy doesn't wipe out a record that the older program saved" with scenar
     saved = "46495431 0000000000000036 7c2c4807 00000001 0000000000000002"
       + " 00000001 0000000000000008 54426f204368656e"
       + " 00000002 000000000000000a 4c6300000000000b0068"
-    bo = codec.from_hex(saved.replace(" ", "")) else panic("it's hex")
+    bo = file_from_hex(saved)
     write_file("bo", bo)
     succeed("save v2 ada waist=28 hem=1 notes=secret")
     refuse("copy ada bo", 1, "bo {is_different}")
@@ -753,14 +786,6 @@ test "a copy leaves a record that's there, and succeeds only if it's that very c
 }
 
 // ## Who can read a copy
-
-fn chmod(path: Path, mode: Int) {
-  main_host().run_function(() => file_details.chmod(path, mode))
-}
-
-fn mode_of(path: Path) -> Int? {
-  main_host().run_function(() => file_details.metadata(path, follow: true)?.mode)
-}
 
 test "a private record's copy is private" with scenarios {
   with_tool(() => {
@@ -812,9 +837,6 @@ test "a save or a copy can't be repeated on a file that's read-only" with scenar
     refuse(command, 4, "ada: access is denied")
   })
 }
-
-// A copy makes fewer than this, as the tests that pause one at each of them check.
-const max_file_operations = 25
 
 fn modes_in_outbox() -> List<Int> {
   names = main_host().run_function(() => io.list_names("outbox"))
@@ -1207,7 +1229,7 @@ fn visit_for(computer: Computer, column: Column, input: Input) -> Visit {
 }
 
 // ## A model of the history
-// It's written from the ticket's words, and keeps a whole copy of the record for each step.
+// It's written from README.md and NOTES.md, and keeps a whole copy of the record for each step.
 
 data Snapshot { date: Text, findings: Map<Int, Finding> }
 data Ledger { shop: Shop, written: List<Snapshot> = [] }
