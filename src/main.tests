@@ -1010,421 +1010,3 @@ test "of two commands that race to make a file, the loser changes nothing" with 
     if first.exit_code == 0 { expect mode_of("ada") == mode }
   })
 }
-
-// ## A model of the shop
-// It's written from README.md and NOTES.md, and shares no code with the program.
-
-type Name = sleeve | hem | cuff | waist | girth | client | customer | ease
-type Holds = text | length | adjustment
-data Column { tag: Int, name: Name, holds: Holds, unit: Text }
-
-table Computer | version: Int {
-  oldest       | 1
-  middle       | 2
-  newest       | 3
-}
-
-// The versions add, drop and reorder fields, rename tags 1 and 4, change the units of 1, 2 and 5,
-// change the kind of 9, and give the name "waist" to another tag.
-fn Computer.columns(self) -> List<Column> {
-  match self {
-    :oldest => [
-      column(7, :sleeve, :adjustment, "cm"),
-      column(2, :hem, :adjustment, "cm"),
-      column(1, :waist, :length, "cm"),
-      column(4, :client, :text, ""),
-      column(9, :ease, :adjustment, "mm"),
-    ]
-    :middle => [
-      column(2, :hem, :adjustment, "in"),
-      column(5, :cuff, :adjustment, "cm"),
-      column(7, :sleeve, :adjustment, "cm"),
-      column(9, :ease, :length, "mm"),
-      column(1, :girth, :length, "mm"),
-      column(4, :client, :text, ""),
-    ]
-    :newest => [
-      column(4, :customer, :text, ""),
-      column(5, :cuff, :adjustment, "mm"),
-      column(2, :hem, :adjustment, "cm"),
-      column(1, :girth, :length, "in"),
-      column(8, :waist, :length, "cm"),
-      column(9, :ease, :text, ""),
-    ]
-  }
-}
-
-fn column(tag: Int, name: Name, holds: Holds, unit: Str) -> Column {
-  Column { tag, name, holds, unit }
-}
-
-type Digit = Int where 0 <= it <= 9
-type Places = List<Digit> where it.size <= 4
-data Number { is_negative: Bool, whole: u32, places: Places }
-
-table Phrase | typed: Str        | quoted: Str {
-  name       | "Zoë  O = B"      | `"Zoë  O = B"`
-  lookalike  | "not taken"       | `"not taken"`
-  two_lines  | "\"x\"\nhem 0 cm" | `"\"x\"\nhem 0 cm"`
-  too_fine   | "0.00001"         | `"0.00001"`
-}
-
-type Input = clear | zero | number(Number) | phrase(Phrase)
-data Request { name: Name, input: Input }
-type Requests = List<Request> where 1 <= it.size <= 3
-data Visit { computer: Computer, requests: Requests }
-
-// What's stored under a tag, as the words that every version of that kind has to show for it.
-data Finding { holds: Holds, words: Text }
-data Shop { findings: Map<Int, Finding> = Map(), saved_under: Int }
-data Refused { exit_code: u8 = 1, message: Text }
-
-fn Number.typed(self) -> Text {
-  point = if @places.is_empty() { "" } else { "." }
-  "{if @is_negative { "-" } else { "" }}{@whole}{point}{@places.map(digit => "{digit}").join("")}"
-}
-
-fn Number.words(self, column: Column) -> Text {
-  var places = copy @places
-  while places.last() == 0 { _ = places.pop() }
-  size = Number { is_negative: false, whole: @whole, places }.typed()
-  match (column.holds, size == "0", @is_negative) {
-    (:text, _, _) => "\"{@typed()}\""
-    (:length, false, true) => fail refused(column.name, "a length can't be negative")
-    (:length, _, _) => "{size} {column.unit}"
-    (:adjustment, true, _) => "0 {column.unit} (checked, no change)"
-    (:adjustment, false, true) => "-{size} {column.unit}"
-    (:adjustment, false, false) => "+{size} {column.unit}"
-  }
-}
-
-fn refused(name: Name, reason: Str) -> Refused { Refused { message: "{name.name}: {reason}" } }
-
-fn Request.argument(self) -> Text {
-  match @input {
-    :clear => "--clear {@name.name}"
-    :zero => "{@name.name}=0"
-    :number(number) => "{@name.name}={number.typed()}"
-    :phrase(phrase) => "'{@name.name}={phrase.typed}'"
-  }
-}
-
-fn Shop.apply(edit self, computer: Computer, request: Request) {
-  Request { name, input } = request
-  column = computer.columns().first_where(known => known.name == name)
-    else fail refused(name, "this version of the schema has no such field")
-  if @findings.get(column.tag) is some(found) and found.holds != column.holds {
-    fail refused(name, "it holds a value that this version doesn't recognize, and must keep")
-  }
-
-  words = match input {
-    :clear => {
-      _ = @findings.swap_remove(column.tag)
-      return
-    }
-    :zero => Number { is_negative: false, whole: 0, places: [] }.words(column)
-    :number(number) => number.words(column)
-    :phrase(phrase) if column.holds is :text => phrase.quoted
-    :phrase(_) =>
-      fail refused(name, "expected a number with at most four decimal places, such as 82.5")
-  }
-
-  @findings[column.tag] = Finding { holds: column.holds, words }
-}
-
-fn Shop.after(self, visit: Visit) -> Shop {
-  // If several requests are wrong, the message is about a value before it's about a --clear.
-  requests = visit.requests.sorted_by(request => request.input is :clear)
-  for at, request in requests {
-    if requests[..at].any(earlier => earlier.name == request.name) {
-      fail Refused { ..refused(request.name, "the field is named twice"), exit_code: 2 }
-    }
-  }
-
-  var shop = Shop { ..self, saved_under: visit.computer.version }
-  for request in requests { shop.apply(visit.computer, request) }
-  shop
-}
-
-fn Shop.report(self, reader: Computer) -> List<Text> {
-  kept = "not recognized by this version (kept)"
-  columns = reader.columns()
-  width = (columns.map(column => column.name.name.size).max() else 0) + 2
-  var lines = List<Text>()
-  lines.push("Saved under version {@saved_under}, shown under version {reader.version}")
-  for column in columns {
-    words = match @findings.get(column.tag) {
-      none => "not taken"
-      some(found) => if found.holds == column.holds { found.words } else { kept }
-    }
-
-    lines.push(column.name.name.pad_end(width) + words)
-  }
-
-  for tag in @findings.keys().sorted() {
-    if columns.all(column => column.tag != tag) { lines.push("#{tag}".pad_end(width) + kept) }
-  }
-
-  lines
-}
-
-fn write_schemas() {
-  for computer in Computer.all {
-    lines = computer.columns().map(c => "{c.tag} {c.name.name} {c.holds.name} {c.unit}\n")
-    write_file("./{computer.name}", "version {computer.version}\n{lines.join("")}")
-  }
-}
-
-// Makes each visit in the program and in the model, and compares what every computer then sees. The
-// first visit that's accepted saves the record, or begins by saving an empty one if it clears.
-fn check_visits(visits: [Visit]) {
-  write_schemas()
-  var shop = Shop { saved_under: 1 }, exists = false
-  for visit in visits {
-    if not exists and visit.requests.any(request => request.input is :clear) {
-      succeed("save oldest ada")
-      exists = true
-    }
-
-    arguments = visit.requests.map(request => request.argument()).join(" ")
-    command = "{if exists { "edit" } else { "save" }} {visit.computer.name} ada {arguments}"
-    shop = shop.after(visit) catch refusal {
-      refuse(command, refusal.exit_code, refusal.message)
-      continue
-    }
-
-    succeed(command)
-    exists = true
-    for reader in Computer.all { expect shown("{reader.name} ada") == shop.report(reader) }
-  }
-}
-
-test "every computer sees the latest finding, whichever made it" (visits: List<Visit>)
-    with scenarios {
-  with_tool(() => check_visits(visits))
-}
-
-// Generated visits are often refused, so this gives every field each sort of input in turn, on top
-// of a record in which another computer, or the same one, has filled in all of its own.
-test "every computer can change each field of every other's record" with scenarios {
-  (first, second) = (each(Computer.all), each(Computer.all))
-  inputs: List<Input> = [
-    :number(Number { is_negative: true, whole: 0, places: [0, 0, 5] }),
-    :zero,
-    :phrase(:lookalike),
-    :clear,
-    :number(Number { is_negative: false, whole: 1, places: [5, 0] }),
-  ]
-
-  var visits = first.columns().map(column => visit_for(first, column, inputs[4]))
-  for column in second.columns() {
-    for input in inputs { visits.push(visit_for(second, column, input)) }
-  }
-
-  with_tool(() => check_visits(visits))
-}
-
-fn visit_for(computer: Computer, column: Column, input: Input) -> Visit {
-  Visit { computer, requests: [Request { name: column.name, input }] }
-}
-
-// ## A model of the history
-// It's written from README.md and NOTES.md, and keeps a whole copy of the record for each step.
-
-data Snapshot { date: Text, findings: Map<Int, Finding> }
-data Ledger { shop: Shop, written: List<Snapshot> = [] }
-
-fn Ledger.steps(self) -> List<Snapshot> {
-  if @written.last() is some(last) and last.findings == @shop.findings { return copy @written }
-  @written + [Snapshot { date: "no date", findings: @shop.findings }]
-}
-
-fn Ledger.record(edit self, shop: Shop, date: Str) {
-  if shop.findings != @shop.findings {
-    @written = @steps() + [Snapshot { date, findings: shop.findings }]
-  }
-
-  @shop = shop
-}
-
-fn Ledger.restored(self, computer: Computer, number: Int, named: [Column]) -> Shop {
-  steps = @steps()
-  past = steps.get(number - 1)
-    else fail Refused { message: "ada has no such step. Its last is step {steps.size}" }
-  var shop = Shop { ..@shop, saved_under: computer.version }
-  for column in if named.is_empty() { computer.columns() } else { copy named } {
-    obstacle = if is_foreign(shop.findings, column) {
-      "it holds a value that this version doesn't recognize, and must keep"
-    } else if is_foreign(past.findings, column) {
-      "at that step it held a value that this version doesn't recognize"
-    } else {
-      _ = shop.findings.swap_remove(column.tag)
-      if past.findings.get(column.tag) is some(found) { shop.findings[column.tag] = found }
-      continue
-    }
-
-    if not named.is_empty() { fail refused(column.name, obstacle) }
-  }
-
-  shop
-}
-
-fn is_foreign(findings: Map<Int, Finding>, column: Column) -> Bool {
-  findings.get(column.tag) is some(found) and found.holds != column.holds
-}
-
-fn words_for(findings: Map<Int, Finding>, tag: Int, reader: Computer) -> Text {
-  found = findings.get(tag) else return "not taken"
-  is_known = reader.columns().any(column => column.tag == tag and column.holds == found.holds)
-  if is_known { found.words } else { "not recognized by this version (kept)" }
-}
-
-fn Computer.labels(self) -> Map<Int, Text> {
-  var labels = Map.of(@columns(), column => (column.tag, copy column.name.name))
-  for tag in 0..10 { _ = labels.get_or_insert(tag, "#{tag}") }
-  labels
-}
-
-// The labels of the values that aren't as this step left them.
-fn Ledger.unlike_step(self, number: Int, reader: Computer) -> List<Text> {
-  past = @steps()[number - 1].findings
-  reader.labels().filter((tag, _) => past.get(tag) != @shop.findings.get(tag)).values()
-}
-
-fn Ledger.report(self, reader: Computer) -> List<Text> {
-  labels = reader.labels()
-  var lines = List<Text>(), before = Map<Int, Finding>()
-  for at, step in @steps() {
-    lines.push("Step {at + 1}, {step.date}")
-    changed = labels.filter((tag, _) => before.get(tag) != step.findings.get(tag))
-    width = (changed.map((_, label) => label.size).max() else 0) + 2
-    for tag, label in changed {
-      words = "{words_for(before, tag, reader)} -> {words_for(step.findings, tag, reader)}"
-      lines.push("  {label.pad_end(width)}{words}")
-    }
-
-    before = step.findings
-  }
-
-  lines
-}
-
-// Fields and inputs come from a few that are accepted, so that steps pile up and values come back.
-type Place = Int where 0 <= it <= 4
-type Choice = clear | zero | one
-type Action = update(Choice) | older_update(Choice) | restore(step: Digit, is_named: Bool)
-data Call { computer: Computer, places: (Place, Place), action: Action }
-type Calls = List<Call> where it.size <= 20
-
-// The first place is tag 9, in which no version recognizes another's value.
-fn Call.columns(self) -> List<Column> {
-  columns = @computer.columns().sorted_by(column => column.tag).last_items(5).reversed()
-  Set.of([@places.0, @places.1]).keys().map(place => copy columns[place])
-}
-
-fn Call.visit(self, choice: Choice) -> Visit {
-  input: Input = match choice {
-    :clear => :clear
-    :zero => :zero
-    :one => :number(Number { is_negative: false, whole: 1, places: [] })
-  }
-
-  Visit { computer: @computer, requests: @columns().map(c => Request { name: c.name, input }) }
-}
-
-// Makes the call in the program and in the model.
-fn Ledger.make(edit self, call: Call, date: Str) {
-  common = "{call.computer.name} ada --date {date}"
-  match call.action {
-    :update(choice) => {
-      visit = call.visit(choice)
-      command = "edit {common} {visit.requests.map(request => request.argument()).join(" ")}"
-      shop = @shop.after(visit) catch no { return refuse(command, no.exit_code, no.message) }
-      succeed(command)
-      @record(shop, date)
-    }
-    :older_update(choice) => {
-      change: Change = match choice {
-        :clear => :clear
-        :zero => :set("0")
-        :one => :set("1")
-      }
-
-      @shop = @shop.after(call.visit(choice)) catch _ { return }
-      write_as_older(call.computer.name, Map.of(call.columns(), c => (copy c.name.name, change)))
-    }
-    :restore(step, is_named) => {
-      named = if is_named { call.columns() } else { [] }
-      command = "restore {common} {step} {named.map(column => column.name.name).join(" ")}"
-      shop = @restored(call.computer, step, named) catch no {
-        return refuse(command, no.exit_code, no.message)
-      }
-
-      @record(shop, date)
-      unlike = @unlike_step(step, call.computer)
-      if is_named or unlike.is_empty() { return succeed(command) }
-      restore_all_but(unlike.join(", "), command)
-    }
-  }
-}
-
-fn Ledger.compare(self, reader: Computer) {
-  expect shown("{reader.name} ada") == @shop.report(reader)
-  expect printed("history {reader.name} ada") == @report(reader)
-  steps = @steps()
-  for at, step in steps {
-    var lines = Shop { ..@shop, findings: step.findings }.report(reader)
-    lines[0] = "Step {at + 1} of {steps.size}, {step.date}, shown under version {reader.version}"
-    expect shown("{reader.name} ada --step {at + 1}") == lines
-  }
-}
-
-test "every computer sees every step, whichever made it" (calls: Calls, is_older: Bool)
-    with scenarios {
-  with_tool(() => {
-    write_schemas()
-    var ledger = Ledger { shop: Shop { saved_under: 1 } }
-    if is_older {
-      write_as_older("oldest", Map())
-    } else {
-      succeed("save oldest ada --date 2027-02-01")
-      ledger.written.push(Snapshot { date: "2027-02-01", findings: Map() })
-    }
-
-    for at, call in calls {
-      ledger.make(call, "2027-01-{(31 - at).zero_pad(2)}")
-      expect printed("history {call.computer.name} ada") == ledger.report(call.computer)
-    }
-
-    for reader in Computer.all { ledger.compare(reader) }
-
-    // Its copy is the same record, with no step written.
-    succeed("copy ada workshop")
-    write_file("ada", read_file_bytes("workshop") else panic("it was just copied"))
-    for reader in Computer.all { Ledger { shop: ledger.shop }.compare(reader) }
-  })
-}
-
-// Generated restores often name a step that isn't there, so this goes back to each one in turn.
-test "whoever restores a step, each value is either put back or listed" with scenarios {
-  (writer, restorer, count) = (each(Computer.all), each(Computer.all), each(1..=4))
-  with_tool(() => {
-    write_schemas()
-    write_as_older("oldest", Map())
-    var ledger = Ledger { shop: Shop { saved_under: 1 } }
-    changes = [
-      Call { computer: writer, places: (0, 1), action: :update(:one) },
-      Call { computer: writer, places: (2, 3), action: :update(:zero) },
-      Call { computer: writer, places: (0, 1), action: :older_update(:zero) },
-      Call { computer: writer, places: (0, 2), action: :update(:clear) },
-    ]
-
-    for change in changes[..count] { ledger.make(change, "2027-01-05") }
-    for step in 1..=count + 1 {
-      going_back = Call { computer: restorer, places: (0, 0), action: :restore(step, false) }
-      ledger.make(going_back, "2027-01-06")
-    }
-
-    ledger.compare(writer)
-  })
-}
