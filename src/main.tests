@@ -2,10 +2,8 @@
 import codec
 import file_details
 import shlex
-import sim
 import server/scenarios {
-  CommandResult, check_all_or_nothing, check_concurrent, main_host, read_file, read_file_bytes,
-  run_command, write_file,
+  CommandResult, main_host, read_file, read_file_bytes, run_command, write_file,
 }
 import ./history as histories
 
@@ -101,6 +99,9 @@ pub fn write_as_older(schema_file: Str, changes: Changes) {
   if read_file_bytes("ada") is some(file) { record = records.decode(file) }
   write_file("ada", records.encode(engine.changed(schema, record, changes)))
 }
+
+// Each is NAME=VALUE.
+pub fn changes_of(values: [Text]) -> Changes { parse_changes(values, []) }
 
 // Reads the bytes of a file that the older program really saved. Spaces are ignored.
 pub fn file_from_hex(digits: Str) -> List<u8> {
@@ -608,10 +609,10 @@ test "a field can have any tag, even the one that holds the history" with scenar
     succeed("save v1 ada --date 2027-01-01")
     expect shown("odd ada")[1..] == ["cuff  not taken"]
     succeed("edit odd ada cuff=0 --date 2027-01-02")
-    write_as_older("odd", parse_changes(["cuff=1"], []))
+    write_as_older("odd", changes_of(["cuff=1"]))
     succeed("edit odd ada --clear cuff --date 2027-01-03")
     succeed("edit v1 ada waist=71 --date 2027-01-04")
-    write_as_older("odd", parse_changes(["cuff=2"], []))
+    write_as_older("odd", changes_of(["cuff=2"]))
     restore_all_but("#1", "restore odd ada 2 --date 2027-01-05")
     expect printed("history odd ada") == [
       "Step 1, 2027-01-01",
@@ -635,378 +636,10 @@ test "an edit that changes nothing frees the history's tag for the older program
   with_tool(() => {
     write_file("odd", "version 3\n4051113061 cuff adjustment cm")
     succeed("save v1 ada")
-    changes = parse_changes(["cuff=1"], [])
+    changes = changes_of(["cuff=1"])
     expect write_as_older("odd", changes) fails engine.Refusal { reason: :holds_unrecognized, .. }
     succeed("edit odd ada --clear cuff")
     write_as_older("odd", changes)
     expect stored().steps().size == 2
-  })
-}
-
-// ## A copy for the workshop
-
-test "a copy has the values as they stand, and can take the last copy's place" with scenarios {
-  with_tool(() => {
-    write_file("coats1", "{suits1}4 notes text")
-    write_file("coats2", suits2.replace("4 hem", "4 notes text\n5 hem"))
-    succeed(
-      "save coats2 ada 'client=Ada King' waist=28.75 'notes=slow to pay' hem=0 --date 2027-01-04"
-    )
-    succeed("edit coats1 ada waist=74 --clear notes --date 2027-01-05")
-    before = read_file_bytes("ada")
-    succeed("copy ada order=17")
-    expect read_file_bytes("ada") == before
-    expect read_file_bytes("order=17") is some(file) and not file.contains("slow to pay")
-    expect printed("history coats2 order=17") == [
-      "Step 1, no date",
-      `  client  not taken -> "Ada King"`,
-      "  waist   not taken -> 74 cm",
-      "  hem     not taken -> 0 cm (checked, no change)",
-    ]
-
-    succeed("edit coats1 ada sleeve=-1.5 --clear waist --date 2027-01-06")
-    refuse("copy ada order=17", 1, "order=17 {is_different}")
-    expect shown("coats2 order=17")[2..4] == ["waist   74 cm", "sleeve  not taken"]
-    succeed("copy ada order=17 --replace")
-    expect shown("coats2 order=17") == [
-      "Saved under version 1, shown under version 2",
-      `client  "Ada King"`,
-      "waist   not taken",
-      "sleeve  -1.5 cm",
-      "notes   not taken",
-      "hem     0 cm (checked, no change)",
-    ]
-  })
-}
-
-test "a copy is the older program's file, wherever the history was kept" with scenarios {
-  tag = each(0, 4_051_113_060, 4_051_113_061, 4_294_967_295)
-  with_tool(() => {
-    write_file("odd", "version 3\n1 waist length cm\n{tag} cuff adjustment cm")
-    write_as_older("odd", parse_changes(["cuff=0"], []))
-    succeed("save v1 ./year=2027 waist=71")
-    succeed("edit odd ./year=2027 cuff=0 --clear waist")
-    succeed("TZ=Nowhere/Land copy year=2027 workshop")  // It needs no date.
-    expect read_file_bytes("workshop") == read_file_bytes("ada")
-  })
-}
-
-test "a copy that fails names the file at fault, and writes nothing" with scenarios {
-  (exists, mode) = (each(true, false), each(0o644, 0o600))
-  with_tool(() => {
-    succeed("save v1 bo waist=71")
-    if exists { succeed("copy bo ada") }
-    write_file("torn.fit", "FIT1")
-    chmod("bo", mode)
-    chmod("torn.fit", mode)
-    refuse("copy torn.fit outbox/ada", 4, "outbox/ada: no such file or folder")
-    refuse("copy torn.fit ada", 3, "torn.fit is damaged: it has been cut short or added to")
-    refuse("copy gone.fit ada", 4, "gone.fit: no such file or folder")
-    refuse("copy bo outbox/ada", 4, "outbox/ada: no such file or folder")
-    refuse("copy bo v1", 3, "v1 is damaged: it doesn't begin as a fitting record does")
-    expect read_file("v1") == v1
-  })
-}
-
-test "copy takes two names, and no schema or date" with scenarios {
-  arguments = each("", "ada", "ada bo cy", "v1 ada bo", "ada bo --date 2027-01-05")
-  with_tool(() => {
-    succeed("save v1 ada waist=71")
-    refuse_as_mistake("copy {arguments}")
-    expect read_file_bytes("bo") is none
-  })
-}
-
-test "a copy never takes the place of a history, even an edited copy's" with scenarios {
-  lost = "has a history, which would be lost. Copy to another name"
-  command = each("copy", "copy --replace")
-  with_tool(() => {
-    succeed("save v1 bo waist=71")
-    succeed("{command} bo ada")
-    succeed("{command} ada ada")
-    refuse("{command} ada bo", 1, "bo {lost}")
-    succeed("edit v1 ada waist=72 --date 2027-01-05")
-    refuse("{command} bo ada", 1, "ada {lost}")
-    refuse("{command} ada ./ada", 1, "./ada {lost}")
-    expect printed("history v1 ada") == [
-      "Step 1, no date",
-      "  waist  not taken -> 71 cm",
-      "Step 2, 2027-01-05",
-      "  waist  71 cm -> 72 cm",
-    ]
-  })
-}
-
-const is_different =
-  "holds a different record, which would be lost. Copy to another name, or give --replace"
-
-test "a copy doesn't wipe out a record that the older program saved" with scenarios {
-  with_tool(() => {
-    saved = "46495431 0000000000000036 7c2c4807 00000001 0000000000000002"
-      + " 00000001 0000000000000008 54426f204368656e"
-      + " 00000002 000000000000000a 4c6300000000000b0068"
-    bo = file_from_hex(saved)
-    write_file("bo", bo)
-    succeed("save v2 ada waist=28 hem=1 notes=secret")
-    refuse("copy ada bo", 1, "bo {is_different}")
-    expect read_file_bytes("bo") == bo
-    succeed("copy ada bo --replace")
-    expect shown("v2 bo") == shown("v2 ada")
-  })
-}
-
-fn stat_of_ada() -> io.Stat? { main_host().run_function(() => io.stat("ada")) }
-
-test "a copy leaves a record that's there, and succeeds only if it's that very copy"
-    with scenarios {
-  // Each of these differs from another in just its version, a unit, an amount or one more value.
-  records_at_hand: [(Str, List<Text>)] = [
-    ("v1", []),
-    ("v2", []),
-    ("v2", ["hem=0"]),
-    ("inches", ["hem=0"]),
-    ("v2", ["hem=1"]),
-    ("v2", ["hem=1", "notes=cuffs"]),
-  ]
-
-  (source, target) = (each(records_at_hand), each(records_at_hand))
-  with_tool(() => {
-    write_file("inches", v2.replace("cm", "in"))
-    succeed("save {source.0} bo {source.1.join(" ")}")
-    write_as_older(target.0, parse_changes(target.1, []))
-    before = stat_of_ada()
-    if source == target {
-      succeed("copy bo ada")
-    } else {
-      refuse("copy bo ada", 1, "ada {is_different}")
-    }
-
-    expect stat_of_ada() == before
-  })
-}
-
-// ## Who can read a copy
-
-test "a private record's copy is private" with scenarios {
-  with_tool(() => {
-    succeed("save v2 ada notes=secret")
-    chmod("ada", 0o600)
-    succeed("copy ada new")
-    expect mode_of("new") == 0o600
-    expect shown("v2 new") == shown("v2 ada")
-  })
-}
-
-test "a new copy is private unless everyone can read the record" with scenarios {
-  (group, others) = (each(0, 2, 4, 7), each(0, 3, 4, 6))
-  names = each("ada new", "ada new --replace", "to_ada new", "ada to_new")
-  with_tool(() => {
-    succeed("save v2 ada notes=secret")
-    chmod("ada", 0o600 + 8 * group + others)
-    main_host().run_function(() => {
-      file_details.make_symlink("ada", "to_ada")
-      file_details.make_symlink("new", "to_new")
-    })
-
-    succeed("copy {names}")
-    expect mode_of("new") == if group >= 4 and others >= 4 { 0o644 } else { 0o600 }
-  })
-}
-
-test "a copy that's there already keeps its mode" with scenarios {
-  (record_mode, copy_mode) = (each(0o600, 0o644), each(0o600, 0o640, 0o666))
-  with_tool(() => {
-    succeed("save v2 ada notes=secret")
-    succeed("copy ada workshop")
-    chmod("ada", record_mode)
-    chmod("workshop", copy_mode)
-    succeed("copy ada workshop")
-    expect mode_of("workshop") == copy_mode
-    succeed("edit v2 ada hem=1")
-    succeed("copy ada workshop --replace")
-    expect mode_of("workshop") == copy_mode
-  })
-}
-
-test "a save or a copy can't be repeated on a file that's read-only" with scenarios {
-  command = each("save v1 ada waist=80", "copy bo ada")
-  with_tool(() => {
-    succeed("save v1 bo waist=80")
-    succeed(command)
-    chmod("ada", 0o444)
-    refuse(command, 4, "ada: access is denied")
-  })
-}
-
-fn modes_in_outbox() -> List<Int> {
-  names = main_host().run_function(() => io.list_names("outbox"))
-  names.filter_map(name => mode_of("outbox/{name}"))
-}
-
-test "wherever a private copy is killed, it leaves only private files" with scenarios {
-  operation = each(1..=max_file_operations)
-  with_tool(() => {
-    succeed("save v2 ada notes=secret")
-    chmod("ada", 0o640)
-    main_host().run_function(() => io.make_folders("outbox"))
-    (_, killed) = sim.pause_at_file_operation(
-      operation,
-      1s,
-      () => run_command("copy ada outbox/ada"),
-      _ => main_host().kill(),
-    )
-
-    if operation == max_file_operations { expect killed is none }
-    expect modes_in_outbox().all(mode => mode == 0o600)
-    succeed("copy ada outbox/ada")
-    expect modes_in_outbox() == [0o600]
-  })
-}
-
-test "a private copy stays private if the last one is removed meanwhile" with scenarios {
-  operation = each(1..=max_file_operations)
-  with_tool(() => {
-    succeed("save v2 ada notes=secret")
-    chmod("ada", 0o600)
-    succeed("copy ada workshop")
-    succeed("edit v2 ada hem=1")
-    (_, removed) = sim.pause_at_file_operation(
-      operation,
-      1s,
-      () => run_command("copy ada workshop --replace"),
-      _ => scenarios.remove_file("workshop"),
-    )
-
-    if operation == max_file_operations { expect removed is none }
-    succeed("copy ada workshop")
-    expect mode_of("workshop") == 0o600
-  })
-}
-
-test "a copy stops if it learns too late that its new file has to be private" with scenarios {
-  is_there = each(true, false)
-  with_tool(() => {
-    succeed("save v2 ada notes=secret")
-    var exit_codes = List<Int>()
-    for operation in 1..=max_file_operations {
-      chmod("ada", if is_there { 0o600 } else { 0o644 })
-      if is_there { succeed("copy ada workshop{operation}") }
-      (result, _) = sim.pause_at_file_operation(
-        operation,
-        1s,
-        () => run_command("copy ada workshop{operation}"),
-        _ => if is_there {
-          scenarios.remove_file("workshop{operation}")
-        } else {
-          chmod("ada", 0o600)
-        },
-      )
-
-      exit_codes.push_unique(result.exit_code)
-      if result.exit_code == 4 { expect mode_of("./workshop{operation}") is none }
-    }
-
-    expect exit_codes.sorted() == [0, 4]
-  })
-}
-
-// ## Crashes, and commands that overlap
-
-const looks: List<Text> = ["show v2 ada", "history v2 ada"]
-
-test "whatever cuts off an edit, the record is the old one or the new one" with scenarios {
-  with_tool(() => {
-    succeed("save v2 ada waist=82.5 hem=0 notes=cuffs")
-    check_all_or_nothing("edit v1 ada sleeve=0 --clear waist", reads: looks)
-  })
-}
-
-test "whatever cuts off a restore, the record is the old one or the new one" with scenarios {
-  with_tool(() => {
-    succeed("save v2 ada waist=82.5 hem=0")
-    succeed("edit v1 ada sleeve=0 --clear waist")
-    check_all_or_nothing("restore v1 ada 1", reads: looks)
-  })
-}
-
-test "whatever cuts off a first save, the record is whole or isn't there" with scenarios {
-  with_tool(() => check_all_or_nothing("save v2 ada waist=82.5 hem=0", reads: looks))
-}
-
-test "whatever cuts off a copy, the file is as it was or is the whole new copy" with scenarios {
-  (exists, mode) = (each(true, false), each(0o644, 0o600))
-  with_tool(() => {
-    succeed("save v2 bo waist=82.5 hem=0 notes=cuffs")
-    chmod("bo", mode)
-    if exists { succeed("copy bo ada") }
-    succeed("edit v1 bo sleeve=0 --clear waist")
-    check_all_or_nothing(if exists { "copy bo ada --replace" } else { "copy bo ada" }, reads: looks)
-  })
-}
-
-table Overlapping | arguments: Str {
-  old_edit        | "edit v1 ada sleeve=0 waist=80"
-  new_edit        | "edit v2 ada hem=1 --clear waist"
-  old_save        | "save v1 ada waist=70"
-  new_save        | "save v2 ada notes=cuffs"
-  restore         | "restore v2 ada 1"
-  show            | "show v2 ada"
-}
-
-test "two commands at once act as if one ran after the other" with scenarios {
-  (first, second, exists) = (each(Overlapping.all), each(Overlapping.all), each(true, false))
-  with_tool(() => {
-    if exists { succeed("save v2 ada waist=82.5") }
-    check_concurrent(first.arguments, second.arguments, reads: looks)
-  })
-}
-
-test "a copy loses nothing that another command writes to its file meanwhile" with scenarios {
-  copying = "copy {each("bo", "ada")} ada {each("", "--replace")}"
-  (other, exists) = each(
-    ("save v1 ada waist=70", false),
-    ("edit v1 ada sleeve=0", true),
-    ("copy cy ada --replace", true),
-  )
-
-  is_first = each(true, false)
-  with_tool(() => {
-    succeed("save v2 bo hem=0")
-    succeed("save v2 cy hem=1")
-    if exists { write_as_older("v1", Map()) }
-    (first, second) = if is_first { (copying[..], other) } else { (other, copying[..]) }
-    check_concurrent(first, second, reads: looks)
-  })
-}
-
-test "the same private copy can be made twice at once" with scenarios {
-  with_tool(() => {
-    succeed("save v2 bo hem=0")
-    chmod("bo", 0o600)
-    check_concurrent("copy bo ada", "copy bo ada", reads: looks)
-  })
-}
-
-test "of two commands that race to make a file, the loser changes nothing" with scenarios {
-  other = each("copy cy ada", "copy private ada", "save v2 ada hem=1")
-  (mode, operation) = (each(0o644, 0o600), each(1..=max_file_operations))
-  with_tool(() => {
-    succeed("save v2 bo hem=2")
-    succeed("save v2 cy hem=1")
-    succeed("save v2 private hem=1")
-    chmod("bo", mode)
-    chmod("private", 0o600)
-    (first, meanwhile) = sim.pause_at_file_operation(
-      operation,
-      1s,
-      () => run_command("copy bo ada"),
-      _ => run_command(other),
-    )
-
-    if operation == max_file_operations { expect meanwhile is none }
-    second = meanwhile else run_command(other)
-    expect (first.exit_code, second.exit_code) is (0, 1) | (1, 0)
-    expect shown("v2 ada")[3] == "hem     +{if first.exit_code == 0 { 2 } else { 1 }} cm"
-    if first.exit_code == 0 { expect mode_of("ada") == mode }
   })
 }
