@@ -14,6 +14,7 @@ pub table Damage | message: Str {
   not_a_record   | "it doesn't begin as a fitting record does"
   wrong_size     | "it has been cut short or added to"
   wrong_checksum | "its checksum doesn't match"
+  malformed      | "its entries are malformed"  // The envelope is sound, but holds no record.
 }
 
 pub fn seal(body: [u8]) -> List<u8> {

@@ -6,9 +6,7 @@ import system
 import time { Date }
 import zone
 import ./engine { Change, Changes }
-import ./envelope
 import ./history as histories
-import ./record as records
 import ./report
 import ./schemas { Schema }
 import ./storage
@@ -108,26 +106,39 @@ fn is_flag_repeated(flag: Str) -> Bool {
 }
 
 fn run(command: Command) fails Failure {
-  file = match command {
-    :save(_, record, _, _) | :change(_, record, _, _) | :restore(_, record, _, _, _) => record
-    :show(_, record, _) | :history(_, record) | :duplicate(record, _) => record
-  }
-
   execute(command) catch e {
+    (record, target) = (command.file_name(:record), command.file_name(:target))
     fail match e {
       Failure(failure) => failure
-      engine.Refusal(refusal) => Failure { outcome: :refused, message: explain(refusal) }
-      storage.AlreadyExists(_) => Failure {
-        outcome: :refused,
-        message: "{file.text()} already exists. Use edit to change it",
+      engine.Refusal(refusal) => refused(explain(refusal))
+      histories.NoSuchStep { step_count } =>
+        refused("{record} has no such step. Its last is step {step_count}")
+      storage.AlreadyExists(_) => refused("{record} already exists. Use edit to change it")
+      storage.InTheWay(:different) => refused(
+        "{target} holds a different record, which would be lost. "
+          + "Copy to another name, or give --replace"
+      )
+      storage.InTheWay(:has_history) =>
+        refused("{target} has a history, which would be lost. Copy to another name")
+      storage.Damaged { role, damage } => Failure {
+        outcome: :damaged,
+        message: "{command.file_name(role)} is damaged: {damage.message}",
       }
-      histories.NoSuchStep(missing) => Failure {
-        outcome: :refused,
-        message: "{file.text()} has no such step. Its last is step {missing.step_count}",
-      }
-      envelope.Damage(damage) => damaged(file, damage.message)
-      records.Malformed(_) => malformed(file)
       io.Error(error) => Failure { outcome: :io_failed, message: error.unquoted() }
+    }
+  }
+}
+
+// Returns the name as it was typed. Only `copy` has a target that isn't its record.
+fn Command.file_name(self, role: storage.Role) -> Text {
+  match self {
+    :save(_, record, _, _) | :change(_, record, _, _) | :restore(_, record, _, _, _) =>
+      record.text()
+    :show(_, record, _) | :history(_, record) => record.text()
+    :duplicate(record, options) => if role is :target {
+      options.target.text()
+    } else {
+      record.text()
     }
   }
 }
@@ -264,12 +275,8 @@ fn execute(command: Command) {
         io.print_error("fitting: not put back: {report.labels_text(schema, not_put_back)}")
       }
     }
-    :duplicate(record, options) => {
-      (from, to) = (record.path(), options.target.path())
-      storage.copy_record(from, to, options.replace) catch storage.InTheWay(reason) {
-        fail in_the_way(options.target, reason)
-      }
-    }
+    :duplicate(record, options) =>
+      storage.copy_record(record.path(), options.target.path(), options.replace)
     :show(schema, record, options) => {
       text = if options.step is some(typed) {
         number = parse_step(typed)
@@ -403,26 +410,5 @@ fn explain(refusal: engine.Refusal) -> Text {
   "{refusal.name}: {reason}"
 }
 
-fn in_the_way(file: cli.File, reason: storage.InTheWay) -> Failure {
-  match reason {
-    :different => Failure {
-      outcome: :refused,
-      message: "{file.text()} holds a different record, which would be lost. "
-        + "Copy to another name, or give --replace",
-    }
-    :has_history => Failure {
-      outcome: :refused,
-      message: "{file.text()} has a history, which would be lost. Copy to another name",
-    }
-    :damaged(damage) => damaged(file, damage.message)
-    :malformed => malformed(file)
-  }
-}
-
+fn refused(message: Str) -> Failure { Failure { outcome: :refused, message } }
 fn bad_usage(message: Str) -> Failure { Failure { outcome: :bad_usage, message } }
-
-fn damaged(file: cli.File, reason: Str) -> Failure {
-  Failure { outcome: :damaged, message: "{file.text()} is damaged: {reason}" }
-}
-
-fn malformed(file: cli.File) -> Failure { damaged(file, "its entries are malformed") }

@@ -6,6 +6,7 @@ import server/scenarios {
   CommandResult, main_host, read_file, read_file_bytes, run_command, write_file,
 }
 import ./history as histories
+import ./record as records
 
 // ## The machine
 

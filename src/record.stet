@@ -7,7 +7,7 @@
 //     schema version (4 bytes) | number of entries (8 bytes) | entries
 //     entry: tag (4 bytes) | size of the value (8 bytes) | value
 import cursor
-import ./envelope
+import ./envelope { Damage }
 
 pub type Tag = u32
 pub type Version = u32
@@ -20,9 +20,6 @@ pub type Record { pub version: Version, pub readonly entries: List<Entry> }
 
 pub type Update = put(List<u8>) | remove
 pub type Updates = Map<Tag, Update>
-
-// The envelope is sound, but what's in it isn't a record.
-pub data Malformed {}
 
 pub spec fn are_in_order(entries: [Entry]) -> Bool {
   every i in 0..entries.size {
@@ -158,7 +155,7 @@ pub fn encode(record: Record) -> List<u8> {
   envelope.seal(body)
 }
 
-pub fn decode(file: [u8]) -> Record fails envelope.Damage | Malformed {
+pub fn decode(file: [u8]) -> Record fails Damage {
   claim never panics
 
   // It accepts every record's file, and nothing else.
@@ -168,7 +165,7 @@ pub fn decode(file: [u8]) -> Record fails envelope.Damage | Malformed {
 
   claim if succeeds { is_file_of(file, result) }
 
-  read_body(envelope.unseal(file)) catch cursor.Error(_) { fail Malformed {} }
+  read_body(envelope.unseal(file)) catch cursor.Error(_) { fail Damage.malformed }
 }
 
 fn put_entry(edit body: List<u8>, entry: Entry) {
@@ -187,7 +184,7 @@ fn read_entry(edit input: cursor.Cursor) -> Entry {
   claim if succeeds { old input.rest == entry_bytes(result) + input.rest }
 
   tag = input.be32()
-  size = Size.of(input.be64()) else fail Malformed {}
+  size = Size.of(input.be64()) else fail Damage.malformed
   Entry { tag, value: copy input.bytes(size) }
 }
 
@@ -200,7 +197,7 @@ fn read_body(body: [u8]) -> Record {
 
   var input = cursor.new(body), entries = List<Entry>()
   version = input.be32()
-  count = Size.of(input.be64()) else fail Malformed {}
+  count = Size.of(input.be64()) else fail Damage.malformed
   for i in 0..count {
     invariant entries.size == i and are_in_order(entries)
     invariant body == header_bytes(version, count) + entries.flat_map(entry_bytes) + input.rest
@@ -213,11 +210,11 @@ fn read_body(body: [u8]) -> Record {
     }
 
     entry = read_entry(edit input)
-    if entries.last() is some(previous) and previous.tag >= entry.tag { fail Malformed {} }
+    if entries.last() is some(previous) and previous.tag >= entry.tag { fail Damage.malformed }
     entries.push(entry)
   }
 
-  if not input.is_at_end() { fail Malformed {} }
+  if not input.is_at_end() { fail Damage.malformed }
   Record { version, entries }
 }
 

@@ -31,17 +31,17 @@ test "a sound envelope with a bad body is refused" {
     concat([header[..4], huge, first]),
   )
 
-  expect decode(envelope.seal(body)) fails Malformed {}
+  expect decode(envelope.seal(body)) fails :malformed
 }
 
 test "a file that's cut short anywhere, or has any bit flipped, is refused" {
   file = encode(sample())
   for at in 0..file.size {
-    expect decode(file[..at]) fails envelope.Damage(_)
+    expect decode(file[..at]) fails :not_a_record | :wrong_size
     for bit in 0..8 {
       var damaged = copy file
       damaged[at] ^= u8(1 << bit)
-      expect decode(damaged) fails envelope.Damage(_)
+      expect decode(damaged) fails :not_a_record | :wrong_size | :wrong_checksum
     }
   }
 }

@@ -9,7 +9,7 @@ import file_details
 import io
 import time { Date }
 import ./engine { Changes }
-import ./envelope
+import ./envelope { Damage }
 import ./history as histories { History }
 import ./record as records { Record, Tag }
 import ./schemas { Schema }
@@ -20,10 +20,14 @@ const everyone_reads = 0o444
 
 pub type Edit = change(Changes) | restore(step: Int, names: Set<Text>)
 
+// Which file is meant: the record, or the one that it's being copied to.
+pub type Role = record | target
+
+pub data Damaged { role: Role, damage: Damage }
 pub data AlreadyExists {}
 
 // Why a copy can't take a file's place.
-pub type InTheWay = different | has_history | damaged(envelope.Damage) | malformed
+pub type InTheWay = different | has_history
 
 pub fn load(path: Path) -> History {
   claim never uses files except [files.read]
@@ -41,7 +45,12 @@ pub fn load(path: Path) -> History {
     if records.decode(file) returns _ { succeeds }
   }
 
-  histories.decode(io.read(path))
+  decode(io.read(path), :record)
+}
+
+// Every file is decoded here, so that any damage says which file has it.
+fn decode(file: [u8], role: Role) -> History fails Damaged {
+  histories.decode(file) catch damage { fail Damaged { role, damage } }
 }
 
 // Saves a new record. It's safe to repeat after a crash, since finding the very same record there
@@ -91,7 +100,7 @@ fn created_file(existing: [u8]?, record: Record, file: [u8]) -> List<u8> {
   claim if fails AlreadyExists(_) { existing is some(bytes) and records.decode(bytes) returns _ }
 
   bytes = existing else return copy file
-  if histories.decode(bytes).record != record { fail AlreadyExists {} }
+  if decode(bytes, :record).record != record { fail AlreadyExists {} }
   copy bytes
 }
 
@@ -148,7 +157,7 @@ fn edited_file(file: [u8], schema: Schema, asked: Edit, date: Date) -> (List<u8>
     }
   }
 
-  var history = histories.decode(file)
+  var history = decode(file, :record)
   (record, not_put_back) = edited(history, schema, asked)
   history.advance(record, date)
   (histories.encode(history, schema), not_put_back)
@@ -306,13 +315,7 @@ fn copied_file(existing: [u8]?, record: Record, may_replace: Bool) -> List<u8> {
   claim if succeeds and existing is some(bytes) { may_replace or result == bytes }
 
   if existing is some(bytes) {
-    found = histories.decode(bytes) catch e {
-      fail match e {
-        envelope.Damage(damage) => InTheWay.damaged(damage)
-        records.Malformed(_) => InTheWay.malformed
-      }
-    }
-
+    found = decode(bytes, :target)
     if not found.written.is_empty() { fail InTheWay.has_history }
     proof records.same_values_same_record(records.decode(bytes), record)
     if found.record == record { return copy bytes }

@@ -1,6 +1,5 @@
 import system { FakeDisk }
 import ./engine { Change }
-import ./envelope
 import ./helpers { record_of }
 
 with Fs, Disk, FileInfo, FileControl = FakeDisk.new()
@@ -39,9 +38,17 @@ test "updating doesn't create a record" {
 test "a damaged file, even an empty one, is left as it is" {
   damaged = each(List<u8>(), copy records.encode(record_with_waist("80"))[..30])
   Fs.files["ada"] = damaged
-  expect load("ada") fails envelope.Damage(_)
-  expect update("ada", schema(), :change(waist("81")), day) fails envelope.Damage(_)
-  expect create("ada", schema(), waist("80"), day) fails envelope.Damage(_)
+  expect load("ada") fails Damaged { role: :record, damage: :not_a_record | :wrong_size }
+  expect update("ada", schema(), :change(waist("81")), day) fails Damaged {
+    role: :record,
+    damage: :not_a_record | :wrong_size,
+  }
+
+  expect create("ada", schema(), waist("80"), day) fails Damaged {
+    role: :record,
+    damage: :not_a_record | :wrong_size,
+  }
+
   expect io.read("ada") == damaged
 }
 

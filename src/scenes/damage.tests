@@ -63,3 +63,12 @@ test "every command reports every kind of damage, and leaves the file as it is" 
     }
   })
 }
+
+test "a damaged file is named just as it was typed" with scenarios {
+  command = each("show v1 ././ada", "copy ././ada cy", "copy bo ././ada")
+  with_tool(() => {
+    succeed("save v1 bo")
+    write_file("ada", "FIT1")
+    refuse(command, 3, "././ada is damaged: it has been cut short or added to")
+  })
+}
