@@ -15,7 +15,14 @@ import ./storage
 claim never uses files except [files.read, io.update, file_changes.Snapshot.replace_if_unchanged]
 
 // Nor does a write get round the claims on these functions, as a new command's might.
-claim never uses files except [files.read, storage.create, storage.update, storage.copy_record]
+claim never uses files except [
+  files.read,
+  storage.create,
+  storage.update,
+  storage.restore,
+  storage.copy_record,
+]
+
 claim never uses files except [files.read, execute]
 
 // Saves, edits and shows a tailor's fitting measurements.
@@ -153,20 +160,21 @@ fn execute(command: Command) {
       and are_asked_for(changes, values, [])
   }
 
-  claim before storage.update(path, schema, asked, date) {
-    match asked {
-      :change(changes) => command is :change(schema_file, file, values, options)
-        and path == file.path()
-        and (last load_schema(schema_file) returned loaded and identical(loaded, schema))
-        and (last date_or_today(options.date) returned day and day == date)
-        and are_asked_for(changes, values, options.clear)
-      :restore(step, named) => command is :restore(schema_file, file, typed, names, options)
-        and path == file.path()
-        and (last load_schema(schema_file) returned loaded and identical(loaded, schema))
-        and (last date_or_today(options.date) returned day and day == date)
-        and step == parse_step(typed)
-        and every name: Text { named.has(name) == names.has(name) }
-    }
+  claim before storage.update(path, schema, changes, date) {
+    command is :change(schema_file, file, values, options)
+      and path == file.path()
+      and (last load_schema(schema_file) returned loaded and identical(loaded, schema))
+      and (last date_or_today(options.date) returned day and day == date)
+      and are_asked_for(changes, values, options.clear)
+  }
+
+  claim before storage.restore(path, schema, step, named, date) {
+    command is :restore(schema_file, file, typed, names, options)
+      and path == file.path()
+      and (last load_schema(schema_file) returned loaded and identical(loaded, schema))
+      and (last date_or_today(options.date) returned day and day == date)
+      and step == parse_step(typed)
+      and every name: Text { named.has(name) == names.has(name) }
   }
 
   claim before storage.copy_record(from, to, may_replace) {
@@ -176,7 +184,11 @@ fn execute(command: Command) {
       and may_replace == options.replace
   }
 
-  claim storage.create.calls.size + storage.update.calls.size + storage.copy_record.calls.size <= 1
+  claim storage.create.calls.size
+      + storage.update.calls.size
+      + storage.restore.calls.size
+      + storage.copy_record.calls.size
+    <= 1
 
   // Leaving out the record is a mistake in the command line, whatever else is wrong.
   claim if lacks_record(command) {
@@ -197,7 +209,8 @@ fn execute(command: Command) {
   claim if succeeds {
     match command {
       :save(_, _, _, _) => storage.create returned _
-      :change(_, _, _, _) | :restore(_, _, _, _, _) => storage.update returned _
+      :change(_, _, _, _) => storage.update returned _
+      :restore(_, _, _, _, _) => storage.restore returned _
       :duplicate(_, _) => storage.copy_record returned _
       :show(schema_file, file, options) => any load_schema(source) returned schema {
         any storage.load(path) returned history {
@@ -220,13 +233,13 @@ fn execute(command: Command) {
 
   // What a restore didn't put back is said once, and nothing is said otherwise.
   claim if succeeds and command is :restore(_, _, _, _, _) {
-    last storage.update returned tags
+    last storage.restore returned tags
       and io.print_error.calls.size == (if tags.is_empty() { 0 } else { 1 })
   }
 
   claim before io.print_error(line) {
     last load_schema returned schema
-      and last storage.update returned tags
+      and last storage.restore returned tags
       and line == "fitting: not put back: {report.labels_text(schema, tags)}"
   }
 
@@ -242,6 +255,7 @@ fn execute(command: Command) {
       or histories.History.at failed
       or storage.create failed
       or storage.update failed
+      or storage.restore failed
       or storage.copy_record failed
       or storage.load failed
       or io.with_stdout failed
@@ -264,13 +278,13 @@ fn execute(command: Command) {
     :change(schema, record, values, options) => {
       changes = parse_changes(values, options.clear)
       if changes.is_empty() { fail bad_usage("edit needs a NAME=VALUE or a --clear NAME") }
-      asked = storage.Edit.change(changes)
-      _ = storage.update(record.path(), load_schema(schema), asked, date_or_today(options.date))
+      storage.update(record.path(), load_schema(schema), changes, date_or_today(options.date))
     }
     :restore(schema_file, record, step, names, options) => {
-      asked = storage.Edit.restore(parse_step(step), parse_names(names))
+      (number, named) = (parse_step(step), parse_names(names))
       schema = load_schema(schema_file)
-      not_put_back = storage.update(record.path(), schema, asked, date_or_today(options.date))
+      not_put_back =
+        storage.restore(record.path(), schema, number, named, date_or_today(options.date))
       if not not_put_back.is_empty() {
         io.print_error("fitting: not put back: {report.labels_text(schema, not_put_back)}")
       }

@@ -18,8 +18,6 @@ import ./steps { difference }
 const private_mode = 0o600
 const everyone_reads = 0o444
 
-pub type Edit = change(Changes) | restore(step: Int, names: Set<Text>)
-
 // Which file is meant: the record, or the one that it's being copied to.
 pub type Role = record | target
 
@@ -104,104 +102,109 @@ fn created_file(existing: [u8]?, record: Record, file: [u8]) -> List<u8> {
   copy bytes
 }
 
-// Returns the tags that a restore with no names didn't put back.
-pub fn update(path: Path, schema: Schema, asked: Edit, date: Date) -> List<Tag> {
+pub fn update(path: Path, schema: Schema, changes: Changes, date: Date) {
   // The record is read and replaced in one turn, so no other edit can come in between.
   claim never uses files except [io.update]
   claim io.update.calls.size == 1
   claim before io.update(target, _, _, _) { target == path }
   claim succeeds == (io.update returned _)
 
-  claim if succeeds and last edited_file returned (_, tags) { result == tags }
-
-  var not_put_back = List<Tag>()
   io.update(path, existing => {
-    claim if succeeds {
-      existing is some(file) and (result, not_put_back) == edited_file(file, schema, asked, date)
+    // Any sound record can be edited, whichever version saved it. Nothing else is replaced, and
+    // only the engine's edit replaces it.
+    claim if existing is some(file)
+        and histories.decode(file) returns before
+        and engine.changed(schema, before.record, changes) returns record {
+      succeeds and is_next_file(result, before, record, date)
+    } else {
+      fails
     }
 
-    claim if existing is some(file) and edited_file(file, schema, asked, date) returns _ {
+    history = decode(existing else fail io.error(path, :missing), :record)
+    record = engine.changed(schema, history.record, changes)
+    next_file(history, record, schema, date)
+  })
+}
+
+// The values that a restore with no names has left unlike that step's.
+pub type NotPutBack = List<Tag>
+
+pub fn restore(path: Path, schema: Schema, step: Int, names: Set<Text>, date: Date) -> NotPutBack {
+  // Like an edit, it takes just one turn.
+  claim never uses files except [io.update]
+  claim io.update.calls.size == 1
+  claim before io.update(target, _, _, _) { target == path }
+  claim succeeds == (io.update returned _)
+
+  claim if succeeds and last restoration returned done { result == done.not_put_back }
+
+  var not_put_back: NotPutBack = []
+  io.update(path, existing => {
+    claim if existing is some(file)
+        and histories.decode(file) returns before
+        and restoration(before, schema, step, names) returns expected {
       succeeds
+        and is_next_file(result, before, expected.record, date)
+        and not_put_back == expected.not_put_back
+    } else {
+      fails
     }
 
-    (file, tags) = edited_file(existing else fail io.error(path, :missing), schema, asked, date)
-    not_put_back = tags
-    file
+    history = decode(existing else fail io.error(path, :missing), :record)
+    done = restoration(history, schema, step, names)
+    not_put_back = take done.not_put_back
+    next_file(history, take done.record, schema, date)
   })
 
   not_put_back
 }
 
-fn edited_file(file: [u8], schema: Schema, asked: Edit, date: Date) -> (List<u8>, List<Tag>) {
-  // Any sound record can be edited, whichever version saved it.
-  claim if histories.decode(file) returns before and edited(before, schema, asked) returns _ {
-    succeeds
+data Restoration { record: Record, not_put_back: NotPutBack }
+
+fn restoration(history: History, schema: Schema, step: Int, names: Set<Text>) -> Restoration {
+  // The engine's claims hold of the record as it stands, and of the step that was asked for.
+  claim if history.at(step) returns past
+      and engine.restored(schema, history.record, past.record, names) returns after {
+    succeeds and result.record == after
+  } else {
+    fails
   }
 
-  // Only a sound record is replaced, and only by the engine's edit of it, with a step for that.
-  claim if succeeds {
-    histories.decode(file) returns before
-      and edited(before, schema, asked) returns (record, not_put_back)
-      and result.1 == not_put_back
-      and any after: History {
-        histories.is_file_of(result.0, after)
-          and after.record == record
-          and histories.follows(after, before, date)
-      }
-  }
+  claim if succeeds { engine.adds_only_values(history.record, result.record) }
 
-  // Whatever is asked, and under any schema, no step that has been written is changed or lost.
-  claim if succeeds {
-    histories.decode(file) returns before and any after: History {
-      histories.is_file_of(result.0, after) and histories.extends(after.written, before.written)
+  // With no names, each value is either as that step left it or listed, and never both.
+  claim if succeeds and names.is_empty() {
+    history.at(step) returns past and every tag: Tag {
+      result.not_put_back.has(tag) == (result.record.get(tag) != past.record.get(tag))
     }
   }
 
-  var history = decode(file, :record)
-  (record, not_put_back) = edited(history, schema, asked)
-  history.advance(record, date)
-  (histories.encode(history, schema), not_put_back)
+  claim if succeeds and not names.is_empty() { result.not_put_back.is_empty() }
+
+  past = history.at(step).record
+  record = engine.restored(schema, history.record, past, names)
+  not_put_back = if names.is_empty() { difference(past, record).keys() } else { [] }
+  Restoration { record, not_put_back }
 }
 
-// Returns the new record, and the tags that weren't put back.
-fn edited(history: History, schema: Schema, asked: Edit) -> (Record, List<Tag>) {
-  // The engine's claims hold of the record as it stands, and of the step that was asked for.
-  claim match asked {
-    :change(changes) => if engine.changed(schema, history.record, changes) returns after {
-      succeeds and result.0 == after
-    } else {
-      fails
-    }
-    :restore(step, names) => if history.at(step) returns past
-        and engine.restored(schema, history.record, past.record, names) returns after {
-      succeeds and result.0 == after
-    } else {
-      fails
-    }
-  }
+// Returns the file that an edit or a restore leaves.
+fn next_file(take history: History, take record: Record, schema: Schema, date: Date) -> List<u8> {
+  proved require engine.adds_only_values(history.record, record)
 
-  claim if succeeds { engine.adds_only_values(history.record, result.0) }
+  claim is_next_file(result, old history, old record, date)
 
-  // After a restore with no names, each value is either as that step left it or listed, and never
-  // both. Nothing else lists any.
-  claim if succeeds and result is (record, not_put_back) {
-    if asked is :restore(step, names) and names.is_empty() {
-      history.at(step) returns past and every tag: Tag {
-        not_put_back.has(tag) == (record.get(tag) != past.record.get(tag))
-      }
-    } else {
-      not_put_back.is_empty()
-    }
-  }
+  history.advance(record, date)
+  histories.encode(history, schema)
+}
 
-  match asked {
-    :change(changes) => (engine.changed(schema, history.record, changes), [])
-    :restore(step, names) => {
-      past = history.at(step).record
-      record = engine.restored(schema, history.record, past, names)
-      not_put_back = if names.is_empty() { difference(past, record).keys() } else { [] }
-      (record, not_put_back)
-    }
+// The file holds this record, with a step for it if a value has changed. Whatever the record is, no
+// step that has been written is changed or lost.
+spec fn is_next_file(file: [u8], before: History, record: Record, date: Date) -> Bool {
+  any after: History {
+    histories.is_file_of(file, after)
+      and after.record == record
+      and histories.follows(after, before, date)
+      and histories.extends(after.written, before.written)
   }
 }
 

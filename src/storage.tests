@@ -19,7 +19,7 @@ fn record_with_waist(typed: Str) -> Record { engine.changed(schema(), Record.new
 test "a record is created, loaded and updated" {
   create("ada", schema(), waist("80"), day)
   expect load("ada").record == record_with_waist("80")
-  _ = update("ada", schema(), :change(waist("81")), day)
+  update("ada", schema(), waist("81"), day)
   expect load("ada").record == record_with_waist("81")
 }
 
@@ -31,7 +31,7 @@ test "creating can be repeated, but never replaces a record" {
 }
 
 test "updating doesn't create a record" {
-  expect update("ada", schema(), :change(waist("80")), day) fails io.Error { reason: :missing, .. }
+  expect update("ada", schema(), waist("80"), day) fails io.Error { reason: :missing, .. }
   expect not io.exists("ada")
 }
 
@@ -39,7 +39,7 @@ test "a damaged file, even an empty one, is left as it is" {
   damaged = each(List<u8>(), copy records.encode(record_with_waist("80"))[..30])
   Fs.files["ada"] = damaged
   expect load("ada") fails Damaged { role: :record, damage: :not_a_record | :wrong_size }
-  expect update("ada", schema(), :change(waist("81")), day) fails Damaged {
+  expect update("ada", schema(), waist("81"), day) fails Damaged {
     role: :record,
     damage: :not_a_record | :wrong_size,
   }
@@ -55,7 +55,7 @@ test "a damaged file, even an empty one, is left as it is" {
 test "a full disk leaves the old record" {
   create("ada", schema(), waist("80"), day)
   Fs.free_bytes = 0
-  expect update("ada", schema(), :change(waist("81")), day) fails io.Error { reason: :full, .. }
+  expect update("ada", schema(), waist("81"), day) fails io.Error { reason: :full, .. }
   expect load("ada").record == record_with_waist("80")
 }
 
@@ -64,7 +64,7 @@ test "creating is repeated for the values and the version alone, whatever the hi
     Fs.files["ada"] = records.encode(record_with_waist("80"))
   } else {
     create("ada", schema(), waist("79"), day)
-    _ = update("ada", schema(), :change(waist("80")), day)
+    update("ada", schema(), waist("80"), day)
   }
 
   before = io.read("ada")
