@@ -10,6 +10,7 @@ import ./history as histories
 import ./report
 import ./schemas { Schema }
 import ./storage
+import ./copies
 
 // Nothing writes a file in any way but the atomic ones.
 claim never uses files except [files.read, io.update, file_changes.Snapshot.replace_if_unchanged]
@@ -20,7 +21,7 @@ claim never uses files except [
   storage.create,
   storage.update,
   storage.restore,
-  storage.copy_record,
+  copies.copy_record,
 ]
 
 claim never uses files except [files.read, execute]
@@ -121,11 +122,11 @@ fn run(command: Command) fails Failure {
       histories.NoSuchStep { step_count } =>
         refused("{record} has no such step. Its last is step {step_count}")
       storage.AlreadyExists(_) => refused("{record} already exists. Use edit to change it")
-      storage.InTheWay(:different) => refused(
+      copies.InTheWay(:different) => refused(
         "{target} holds a different record, which would be lost. "
           + "Copy to another name, or give --replace"
       )
-      storage.InTheWay(:has_history) =>
+      copies.InTheWay(:has_history) =>
         refused("{target} has a history, which would be lost. Copy to another name")
       storage.Damaged { role, damage } => Failure {
         outcome: :damaged,
@@ -177,7 +178,7 @@ fn execute(command: Command) {
       and every name: Text { named.has(name) == names.has(name) }
   }
 
-  claim before storage.copy_record(from, to, may_replace) {
+  claim before copies.copy_record(from, to, may_replace) {
     command is :duplicate(file, options)
       and from == file.path()
       and to == options.target.path()
@@ -187,7 +188,7 @@ fn execute(command: Command) {
   claim storage.create.calls.size
       + storage.update.calls.size
       + storage.restore.calls.size
-      + storage.copy_record.calls.size
+      + copies.copy_record.calls.size
     <= 1
 
   // Leaving out the record is a mistake in the command line, whatever else is wrong.
@@ -211,7 +212,7 @@ fn execute(command: Command) {
       :save(_, _, _, _) => storage.create returned _
       :change(_, _, _, _) => storage.update returned _
       :restore(_, _, _, _, _) => storage.restore returned _
-      :duplicate(_, _) => storage.copy_record returned _
+      :duplicate(_, _) => copies.copy_record returned _
       :show(schema_file, file, options) => any load_schema(source) returned schema {
         any storage.load(path) returned history {
           source == schema_file and path == file.path() and match options.step {
@@ -256,7 +257,7 @@ fn execute(command: Command) {
       or storage.create failed
       or storage.update failed
       or storage.restore failed
-      or storage.copy_record failed
+      or copies.copy_record failed
       or storage.load failed
       or io.with_stdout failed
       or (command is :change(_, _, values, options)
@@ -290,7 +291,7 @@ fn execute(command: Command) {
       }
     }
     :duplicate(record, options) =>
-      storage.copy_record(record.path(), options.target.path(), options.replace)
+      copies.copy_record(record.path(), options.target.path(), options.replace)
     :show(schema, record, options) => {
       text = if options.step is some(typed) {
         number = parse_step(typed)

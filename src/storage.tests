@@ -1,6 +1,7 @@
 import system { FakeDisk }
 import ./engine { Change }
 import ./helpers { record_of }
+import ./copies
 
 with Fs, Disk, FileInfo, FileControl = FakeDisk.new()
 
@@ -80,6 +81,6 @@ test "a copy keeps a value that looks like a history, in part or in whole" {
   steps = records.decode(io.read("bo")).entries[1]
   value = each(copy steps.value[..steps.value.size - 1], steps.value)
   Fs.files["ada"] = records.encode(record_of(1, [(steps.tag, steps.value), (steps.tag + 1, value)]))
-  copy_record("ada", "workshop", may_replace: false)
+  copies.copy_record("ada", "workshop", may_replace: false)
   expect io.read("workshop") == records.encode(record_of(1, [(steps.tag + 1, value)]))
 }
