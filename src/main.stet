@@ -4,13 +4,16 @@ import file_changes
 import io
 import system
 import time { Date }
-import zone
-import ./engine { Change, Changes }
-import ./history as histories
-import ./report
-import ./schemas { Schema }
-import ./storage
 import ./copies
+import ./engine { Change }
+import ./failures { Failure, bad_usage, refused }
+import ./history as histories
+import ./inputs {
+  are_asked_for, check_record_name, date_or_today, load_schema, parse_changes, parse_names,
+  parse_step, sets,
+}
+import ./report
+import ./storage
 
 // Nothing writes a file in any way but the atomic ones.
 claim never uses files except [files.read, io.update, file_changes.Snapshot.replace_if_unchanged]
@@ -66,15 +69,6 @@ Editing is cli.Cli {
 
 Showing is cli.Cli { step as "--step N" }
 Copying is cli.Cli { target as "COPY" }
-
-table Outcome | exit_code: u8 {
-  refused     | 1
-  bad_usage   | 2
-  damaged     | 3
-  io_failed   | 4
-}
-
-data Failure { outcome: Outcome, message: Text }
 
 fn main() -> u8 {
   // The command that was typed is run, and a failure never ends with the code for success.
@@ -317,103 +311,6 @@ spec fn lacks_record(command: Command) -> Bool {
   any at in 0..argument.size { argument[at] == '=' and not argument[..at].has('/') }
 }
 
-// If the record is left out, the first NAME=VALUE lands in its place.
-fn check_record_name(name: Str) {
-  (first_part, _) = name.cut('/')
-  if first_part.has('=') {
-    advice = "For a file of that name, write ./{name}"
-    fail bad_usage("{name}: the record's name seems to be missing. {advice}")
-  }
-}
-
-fn load_schema(file: cli.File) -> Schema {
-  claim if succeeds {
-    any io.read_text(path, _) returned text {
-      path == file.path() and schemas.parse(text) returns parsed and identical(parsed, result)
-    }
-  }
-
-  claim every io.read_text(_, _) returned text {
-    if schemas.parse(text) returns _ { succeeds }
-  }
-
-  text = io.read_text(file.path()) catch e { fail bad_usage(e.unquoted()) }
-  schemas.parse(text) catch bad {
-    fail bad_usage("{file.text()}:{bad.line_number}: {bad.mistake.message}")
-  }
-}
-
-// A step's date can't be corrected, so it's never guessed from UTC.
-fn date_or_today(given: Date?) -> Date {
-  claim if given is some(date) { succeeds and result == date }
-
-  if given is some(date) { return date }
-  here = zone.local(system.time_zone()) catch _ {
-    fail bad_usage("this computer's time zone is unknown. Correct TZ, or give a --date")
-  }
-
-  here.to_local(Clock.now()).date
-}
-
-// Any whole number is accepted here, since only the record can say which steps there are.
-fn parse_step(typed: Str) -> Int {
-  claim if typed.to_int() is some(number) { succeeds and result == number }
-  claim if succeeds and result != 0 { typed.to_int() == result }
-
-  if typed.to_int() is some(number) { return number }
-  digits = typed.strip_prefix("-") else typed.trim_prefix("+")
-  if digits.is_empty() or not digits.bytes.all(byte => byte.is_digit()) {
-    fail bad_usage("{typed}: expected a step's number")
-  }
-
-  0  // It's too long for an Int. No record has that step, just as none has step 0.
-}
-
-fn parse_changes(values: [Text], cleared: [Text]) -> Changes {
-  claim if succeeds { are_asked_for(result, values, cleared) }
-
-  var changes = Map<Text, Change>()
-  for argument in values {
-    (name, some(typed)) = argument.cut('=') else fail bad_usage("{argument}: expected NAME=VALUE")
-    add_change(edit changes, name, :set(typed))
-  }
-
-  for name in cleared { add_change(edit changes, name, :clear) }
-  changes
-}
-
-// Each NAME=VALUE sets that field, each --clear NAME clears one, and there are no other changes.
-spec fn are_asked_for(changes: Changes, values: [Text], cleared: [Text]) -> Bool {
-  (every argument in values {
-    any name, change in changes { sets(argument, name, change) }
-  })
-    and (every name in cleared { changes.get(name) is some(:clear) })
-    and every name, change in changes {
-      cleared.has(name) or any argument in values { sets(argument, name, change) }
-    }
-}
-
-spec fn sets(argument: [u8], name: [u8], change: Change) -> Bool {
-  change is :set(typed) and not name.has('=') and argument == name + "=" + typed
-}
-
-fn add_change(edit changes: Changes, name: Str, take change: Change) {
-  if changes.has(name) { fail named_twice(name) }
-  changes[name] = change
-}
-
-fn parse_names(names: [Text]) -> Set<Text> {
-  var named = Set<Text>()
-  for name in names {
-    if named.has(name) { fail named_twice(name) }
-    named.add(name)
-  }
-
-  named
-}
-
-fn named_twice(name: Str) -> Failure { bad_usage("{name}: the field is named twice") }
-
 fn explain(refusal: engine.Refusal) -> Text {
   reason = match refusal.reason {
     :no_such_field => "this version of the schema has no such field"
@@ -424,6 +321,3 @@ fn explain(refusal: engine.Refusal) -> Text {
 
   "{refusal.name}: {reason}"
 }
-
-fn refused(message: Str) -> Failure { Failure { outcome: :refused, message } }
-fn bad_usage(message: Str) -> Failure { Failure { outcome: :bad_usage, message } }

@@ -5,8 +5,10 @@ import file_details
 import server/scenarios {
   CommandResult, main_host, read_file, read_file_bytes, run_command, write_file,
 }
+import ./engine { Changes }
 import ./history as histories
 import ./record as records
+import ./schemas
 
 // ## The machine
 
