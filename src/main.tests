@@ -7,6 +7,7 @@ import server/scenarios {
 }
 import ./engine { Changes }
 import ./history as histories
+import ./inputs { parse_changes }
 import ./record as records
 import ./schemas
 
