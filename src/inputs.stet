@@ -94,6 +94,10 @@ fn add_change(edit changes: Changes, name: Str, take change: Change) {
 }
 
 pub fn parse_names(names: [Text]) -> Set<Text> {
+  claim if succeeds {
+    every name: Text { result.has(name) == names.has(name) }
+  }
+
   var named = Set<Text>()
   for name in names {
     if named.has(name) { fail named_twice(name) }
