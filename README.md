@@ -1,19 +1,23 @@
 # fitting
-Keeps a tailor's fitting measurements, one record to a file, with every fitting that led to it. Older
-and newer versions of a schema can open and edit each other's records, and a crash never leaves half
-of a save.
+`fitting` is a command that keeps a tailor's measurements. Each client has one file, called a record,
+which holds their present measurements and every fitting that led to them. It's for a shop whose
+computers aren't all updated at once, so a computer that doesn't know a measurement can still edit the
+record without losing it. Read [where to keep your records](#where-to-keep-your-records) before you
+rely on it.
 
-Before you choose where to keep your records, know that the disk matters in two ways:
-- **On a FAT or exFAT disk, as many USB sticks are, a power cut during a save, an edit or a
-  restore can lose the record.** One during `copy` can lose both the old copy and the new.
-- **Edits of one file from several computers at once depend on the shared disk's locks.** If those
-  don't work between the computers, an edit can be lost. Edits on one computer take turns.
+## Saving, editing and showing a record
+Build it with `stet release -o out/fitting`, and put out/ on your PATH. The examples run in order, in an
+empty folder.
 
-Build it with `stet release -o out/fitting`, and put out/ on your PATH. Then:
+First write a schema, which is a text file that lists the fields that you measure. After its version,
+each line gives a field's tag (a number that identifies it), its name and its kind. Here version 2 adds
+the hem:
 
     printf 'version 1\n1 client text\n2 waist length cm\n3 sleeve adjustment cm\n' > v1.schema
     sed 's/version 1/version 2/' v1.schema > v2.schema
     echo '4 hem adjustment cm' >> v2.schema
+
+Now save a record under version 2, edit it under version 1, and show it:
 
     fitting save v2.schema ada.fit client='Ada Byron' waist=71 hem=-1.5 --date 2027-01-05
     fitting edit v1.schema ada.fit sleeve=0 --clear waist --date 2027-01-19
@@ -27,24 +31,11 @@ Version 1 has never heard of the hem, but its edit kept it:
     sleeve  0 cm (checked, no change)
     hem     -1.5 cm
 
+An adjustment of zero means that you checked and found nothing to change, which isn't the same as a
+measurement that nobody took.
+
 `save` makes a new record, and won't replace a different one. `edit` makes all of its changes or
 none. `show` lists a stored tag that the schema doesn't have by its number, as `#4`.
-
-In case you forget the record's name, as in `fitting save v1.schema waist=80 sleeve=0`, `save`, `edit`
-and `restore` refuse a record that has an `=` with no `/` before it. That's a mistake in the command
-line, and no file is made or changed. If it really is the name, put `./` in front, as in `./waist=80`
-or `./year=2027/ada.fit`. `shop/year=2027/ada.fit` needs none, and `show`, `history` and `copy` take
-any name. The rule doesn't catch the slip when the first field's name has a `/` in it, as in
-`in/seam=80`.
-
-Giving any option but `--clear` twice is a mistake in the command line too, even with the same value.
-
-| Exit code | Meaning |
-|-|-|
-| 1 | Refused: an unknown field, a bad value, a value that has to be kept, a record that exists, a step that doesn't, or a history or a different record in a copy's way |
-| 2 | A mistake in the command line, a schema that's wrong or can't be read, or an unknown time zone |
-| 3 | The record is damaged, or the file that a copy would replace is |
-| 4 | The record is missing, or reading or writing failed |
 
 ## Looking back, and going back
 `save` makes step 1, and each edit that changes a value adds a step. Its date is today's in this
@@ -88,20 +79,6 @@ step. The exit code is still 0.
     sleeve  0 cm (checked, no change)
     hem     -1.5 cm
 
-### Computers that still have the older program
-The program from before there was a history still shows and edits these records, and keeps their
-history. Whatever it has changed since the last step that this one wrote is one more step, with
-`no date`. A record that only it has written has just `Step 1, no date`.
-
-It lists the history as one more tag that it doesn't recognize, and **it can't set or clear a field
-with that tag.** The tag is 4051113061, unless the record or a schema that this program has saved or
-edited it under uses that one. The history then moves to the nearest free tag below. So this program
-can set a field with any tag, and any edit that it makes under a schema frees all of that schema's
-tags for the older one.
-
-The older program also can't repeat a `save` of a record that has a history. It says that the record
-already exists, and changes nothing.
-
 ## A copy without the history
     fitting copy ada.fit workshop.fit
     fitting history v2.schema workshop.fit
@@ -118,6 +95,7 @@ nothing that you cleared or replaced:
 It's the very file that the older program would write, and can be edited like any other record. `copy`
 takes no schema, so a value that your version doesn't recognize is copied too.
 
+### Replacing a copy
 If workshop.fit is that very copy already, `copy` changes nothing. It succeeds, unless that file is
 read-only (exit 4). If it's a record with no history, and with other values or another version, `copy`
 refuses (exit 1) unless you ask to replace it:
@@ -134,6 +112,7 @@ With or without it, two kinds of file are left as they are:
 
 Copy to another name then, or remove that file first if you don't need it.
 
+### Who can read a copy
 If the record's mode doesn't let everyone read it, as with 600 or 640, a new copy has mode 600, and is
 never more open while it's being written. For a link, the file that it leads to counts. Any other new
 copy gets the usual mode, which your umask decides, and one that's there already keeps its own, even
@@ -160,6 +139,47 @@ stored value is always shown in the unit that it was taken in. The tag is what i
 so **never give an old tag to a new field,** and give a field a new tag if its kind changes. An old
 tag on a new field of the same kind looks just like a renaming, and can't be detected.
 
+## Where to keep your records
+If a save is cut off, you have the whole old record or the whole new one. But the disk matters:
+- **On a FAT or exFAT disk, as many USB sticks are, a power cut during a save, an edit or a
+  restore can lose the record.** One during `copy` can lose both the old copy and the new.
+- **Edits of one file from several computers at once depend on the shared disk's locks.** If those
+  don't work between the computers, an edit can be lost. Edits on one computer take turns.
+- A save writes a hidden file beside the record, syncs it and renames it into place. If a crash leaves
+  that file behind, the next save of that record removes it. On a disk that has no locks, that save
+  waits for you to remove it instead.
+
+## Computers that still have the older program
+The program from before there was a history still shows and edits these records, and keeps their
+history. Whatever it has changed since the last step that this one wrote is one more step, with
+`no date`. A record that only it has written has just `Step 1, no date`.
+
+It lists the history as one more tag that it doesn't recognize, and **it can't set or clear a field
+with that tag.** The tag is 4051113061, unless the record or a schema that this program has saved or
+edited it under uses that one. The history then moves to the nearest free tag below. So this program
+can set a field with any tag, and any edit that it makes under a schema frees all of that schema's
+tags for the older one.
+
+The older program also can't repeat a `save` of a record that has a history. It says that the record
+already exists, and changes nothing.
+
+## Mistakes and exit codes
+In case you forget the record's name, as in `fitting save v1.schema waist=80 sleeve=0`, `save`, `edit`
+and `restore` refuse a record that has an `=` with no `/` before it. That's a mistake in the command
+line, and no file is made or changed. If it really is the name, put `./` in front, as in `./waist=80`
+or `./year=2027/ada.fit`. `shop/year=2027/ada.fit` needs none, and `show`, `history` and `copy` take
+any name. The rule doesn't catch the slip when the first field's name has a `/` in it, as in
+`in/seam=80`.
+
+Giving any option but `--clear` twice is a mistake in the command line too, even with the same value.
+
+| Exit code | Meaning |
+|-|-|
+| 1 | Refused: an unknown field, a bad value, a value that has to be kept, a record that exists, a step that doesn't, or a history or a different record in a copy's way |
+| 2 | A mistake in the command line, a schema that's wrong or can't be read, or an unknown time zone |
+| 3 | The record is damaged, or the file that a copy would replace is |
+| 4 | The record is missing, or reading or writing failed |
+
 ## The file
 Numbers are big-endian, with their sizes in bytes in parentheses.
 
@@ -176,115 +196,51 @@ oldest first. Each has a `date`, or none, and `updates`, a map from each tag tha
 lowest tag that reads as one or more steps.
 
 A field that's not taken has no entry. A value in any other form is kept as it is, whatever its tag and
-however it begins. A save writes a
-hidden file beside the record, syncs it and renames it into place. If a crash leaves the hidden file
-behind, the next save of that record removes it. On a disk that has no locks, that save waits for you to
-remove it instead.
+however it begins.
 
-## What's proved and what's tested
-The rules below are proved for every input, given the standard library's own claims. They cover what a
-command does once its command line has been split up, and the bytes that it hands over to be written.
-That those bytes survive a crash, or another command at the same time, is only tested.
+## What's proved
+These rules are proved for every input, given the standard library's own claims. They cover a command
+from when its line has been split up until it hands over the bytes to be written.
 
-**The file**
-- Every record reads back exactly, whatever its version, tags and values. Any file that isn't exactly
-  a record is refused, and reading its entries never panics.
-- A record's steps read back exactly too, whichever tags its fields have. No record is refused for
-  what its values hold, and only the history is set apart from them.
-- A file is refused if it's been cut short or added to, or if any one byte has changed. (Wider damage
-  is left to the CRC-32, which misses about one case in four billion.)
+- **Files.** A record and its steps read back exactly, whichever version saved them. A file that's cut
+  short, added to or changed in one byte is refused, and no command replaces a damaged file.
+- **Saving and editing.** An accepted schema has just the fields that its lines give. A value is stored
+  exactly, and zero is never confused with not taken. An edit keeps the bytes of every value that you
+  don't name or the schema doesn't recognize. `save` never changes a file that's there.
+- **The history.** Each edit or restore that changes a value adds one step, which gives exactly the
+  values of that time. No command changes or loses a step that this program has written, and the last
+  step is always the record as it stands.
+- **Restoring.** A field that's put back gets the very bytes that it had, and nothing unrecognized is
+  changed. With no names, each value is either as that step left it or listed, and never both.
+- **Copying.** A copy holds the present values and version, and nothing else. It never replaces a written
+  step, nor changes any file that's there without `--replace`. A new one is made with mode 600 unless
+  the record was found to be readable by everyone.
+- **Showing.** Before its rows are laid out, `show` has each field's exact value and unit beside its
+  name. Two different values that the schema recognizes never get the same words.
+- **Commands.** A command writes at most once, to the file that you name, and keeps the rule on `=`. One
+  that fails doesn't exit with 0.
 
-**Saving and editing**
-- If a schema is accepted, each field has the tag, kind and unit that its line gives it, no line is
-  passed over, and no two fields share a tag. A line here is what ends with LF or CR LF.
-- A typed number is stored with exactly its amount, in its field's unit, and a text with the bytes
-  that were typed. Every value that the field can hold is accepted, and an empty one never is.
-- An edit keeps the bytes of every value that the schema doesn't recognize, and of every field that
-  you don't name.
-- Its changes are accepted exactly when each field that you name is in the schema, holds nothing
-  unrecognized, and is cleared or given a value that it can hold.
-- A field that's set reads back as what was typed, even zero, and one that's cleared as not taken.
-- `save`, `edit` and `restore` make just the changes that you ask for, under the schema and to the
-  file that you name, in one write. `copy` is the only other command that writes a file.
-- If the record's name has an `=` with no `/` before it, `save`, `edit` and `restore` fail and write
-  nothing. That rule refuses no other name, and no other command.
-- `save` starts from a record with nothing taken. If the file is there already, `save` never changes
-  it, and succeeds only if it has the same values and version.
-- `edit` and `restore` never replace a damaged file, and `save` never reports one as an existing record.
-- No command refuses a record for the version that saved it. Once its arguments, schema and date are
-  accepted, it fails only for a refused change, a missing step, a damaged or missing record, a
-  different record in the way of `save` or `copy`, a history in the way of `copy`, or a failure to read
-  or write. That includes finding, too late to make it private, that a new copy has to be.
-  (This doesn't rule out a panic. An edit panics, and changes nothing, if a forged file leaves no tag
-  for the history.)
-- A command that fails doesn't end with exit code 0.
+They have these limits:
+- Damage to more than one byte is left to the CRC-32, which misses about one case in four billion.
+- **The older program's undated step isn't safe until it's written,** by the next edit or restore of this
+  program's that changes a value. Until then the older program can change it, and if it's the record's
+  only step, `copy --replace` can replace the record.
+- A panic isn't ruled out. An edit panics, and changes nothing, if a forged file leaves no tag for the
+  history.
+- If a forged record has a second whole history among its values, that's copied like any other value,
+  and is then read as the copy's history.
 
-**The history**
-- `save` writes one step. An edit or a restore that changes a value adds one, with the date that was
-  given, and any other adds none. Each step gives exactly the values that the record had then.
-- Once this program has written a step, no command changes or loses it, under any schema. The same is
-  proved of an edit made as the older program makes one, though not of that program itself.
-- The last step is always the record as it stands. What the older program has changed since the last
-  written step is shown as one more, with no date. **That step isn't safe until it's written,** by the
-  next edit or restore of this program's that changes a value. Until then the older program can change
-  it, and if it's the record's only step, `copy --replace` can replace the record.
-- `restore` gives each field that it puts back the very bytes that it had at that step, or none, so a
-  unit stays and zero is never confused with not taken. It changes no other field, and neither
-  changes nor brings back a value that the schema doesn't recognize.
-- A restore to a step that exists is accepted exactly when each field that you name is in the schema
-  and holds nothing unrecognized, then or now.
-- After a restore with no names, each value is either as that step left it or on the list of those not
-  put back, and never both. With names, the list is empty. One line is printed unless it's empty. Turning
-  the list into labels is only tested.
+## What's only tested
+- A kill, a power cut or a failing disk leaves the old file or the new one, and commands that run at once
+  lose nothing. Each fault is simulated at every file operation, and the built program is killed during
+  real saves.
+- Tests cover which records count as private, and the modes that a copy has as it's written and afterward.
+- They cover splitting the command line, dates and time zones, which schemas are accepted, what each unit
+  stands for, and each failure's message and exit code.
+- They cover what `history` prints, the labels of what wasn't put back, and lining up and escaping rows.
+- A second encoder checks the layout above on a 24 MB record. Scripts also time 10,000 steps, and a
+  change to 20,000 fields.
+- A model of three versions and a model of the history check the commands from end to end. They use a
+  stand-in for the older program, which itself was only tried by hand.
 
-**Copying**
-- `copy` writes only to COPY. The copy holds RECORD's present values and version, and nothing else.
-  So records with the same values and version give the same bytes, whatever their histories and
-  whatever the copy replaces.
-- It never replaces a damaged file, or a record in which this program has written a step. Without
-  `--replace`, any file that's there keeps its bytes, and a record with other values or another version
-  is refused. Nothing else that COPY holds stops it.
-- A new copy is made with mode 600 unless the record was found to be readable by everyone. Finding that
-  out, and the mode that the file ends up with, are only tested.
-- A copy reads back as those values and that version, with one step that has no date. (The exception
-  is a forged record with a second whole history among its values. That's copied like any other value,
-  and is then read as the copy's history.)
-
-**Showing**
-- `show` reports the record in the file, or with `--step`, the record as that step left it. Each field
-  has a row with its own value beside its name, and so does each stored tag that the schema doesn't
-  have, as not recognized. The proof stops at these rows, before they're lined up and escaped.
-- A number is shown with its exact amount and the unit that it was taken in, and a text as a JSON
-  string of that text.
-- Two different values that the schema recognizes never get the same words. Only an adjustment of zero
-  reads as "checked, no change", and only a field with nothing stored as "not taken".
-- For `history`, only the working out of each changed value, before and after its step, is proved.
-  What it prints from those is only tested.
-
-**Only tested**
-- That a kill, a power cut or a failing disk leaves the old record or the new one, and likewise for a
-  copy. Each is simulated at every file operation, and the built program is also killed during real
-  saves.
-- That commands which run at once lose nothing, and that of two which race to make a file, the loser
-  changes nothing without `--replace`. Both this and surviving a crash rest on the standard library's
-  atomic updates, which make every write.
-- Which modes count as private, that a private copy is never more open while it's being written, and
-  that any other copy gets the usual mode or keeps its own.
-- The labels, order and words of `history`'s rows, and the lines that give a step's number and date.
-- That today's date is the time zone's, and which dates and step numbers are mistakes.
-- That a step takes room only for what it changed, and that 10,000 steps don't make a command 20 times
-  as slow as showing the values alone.
-- Lining up the rows, and escaping what isn't safe to print so that a text can still be read back.
-- That a sound schema is accepted and keeps its order, which names it allows, that other line breaks
-  can't hide a field, and that `mm`, `cm` and `in` stand for the right units.
-- Splitting the command line into a command and its arguments, that a sound one is accepted, that a
-  repeated option isn't, and each failure's message and exit code.
-- That `./` before a record's name reaches the same file.
-- That the bytes are those described above. A second encoder checks a 24 MB record, its history and
-  its copy.
-- That changing 20,000 fields of a large record takes at most ten times as long as showing it.
-
-A model of three versions also tests the commands from end to end. It has every kind and unit, and
-fields that are added, dropped, reordered, renamed or given another unit or kind. A model of the
-history adds restores, and edits by a stand-in for the older program, which makes the same calls that
-it did. The older program itself was only tried by hand.
+`stet prove --list-claims` prints every claim, and `stet test --scripts` runs the tests.
