@@ -80,6 +80,8 @@ step. The exit code is still 0.
     hem     -1.5 cm
 
 ## A copy without the history
+To send a record to a workshop without its earlier values, make a copy:
+
     fitting copy ada.fit workshop.fit
     fitting history v2.schema workshop.fit
 
@@ -92,8 +94,9 @@ nothing that you cleared or replaced:
       sleeve  not taken -> 0 cm (checked, no change)
       hem     not taken -> -1.5 cm
 
-It's the very file that the older program would write, and can be edited like any other record. `copy`
-takes no schema, so a value that your version doesn't recognize is copied too.
+It's the very file that [the older program](#computers-that-still-have-the-older-program), from before
+there was a history, would write. It can be edited like any other record. `copy` takes no schema, so a
+value that your version doesn't recognize is copied too.
 
 ### Replacing a copy
 If workshop.fit is that very copy already, `copy` changes nothing. It succeeds, unless that file is
@@ -217,8 +220,8 @@ from when its line has been split up until it hands over the bytes to be written
   the record was found to be readable by everyone.
 - **Showing.** Before its rows are laid out, `show` has each field's exact value and unit beside its
   name. Two different values that the schema recognizes never get the same words.
-- **Commands.** A command writes at most once, to the file that you name, and keeps the rule on `=`. One
-  that fails doesn't exit with 0.
+- **Commands.** A command writes only to the record or the copy that you name, and writes nothing if the
+  rule on `=` refuses it. One that fails doesn't exit with 0.
 
 They have these limits:
 - Damage to more than one byte is left to the CRC-32, which misses about one case in four billion.
@@ -233,7 +236,7 @@ They have these limits:
 ## What's only tested
 - A kill, a power cut or a failing disk leaves the old file or the new one, and commands that run at once
   lose nothing. Each fault is simulated at every file operation, and the built program is killed during
-  real saves.
+  real saves. Both rules rest on the standard library's atomic updates.
 - Tests cover which records count as private, and the modes that a copy has as it's written and afterward.
 - They cover splitting the command line, dates and time zones, which schemas are accepted, what each unit
   stands for, and each failure's message and exit code.
